@@ -1,0 +1,26 @@
+// Bundles: how much of each resource somebody wants or holds.
+
+import ./problems { Problem }
+
+pub type Count = Int where it >= 0
+pub type Amount = Int where it >= 1
+
+// It has no zeros, so a bundle names exactly the resources that it competes for.
+pub type Bundle = Map<Text, Amount>
+
+// Makes a bundle from a caller's list, in which a resource may appear any number of times.
+pub fn of(amounts: [(Text, Int)]) -> Bundle fails Problem {
+  var bundle = Bundle()
+  for (resource, amount) in amounts {
+    if amount < 0 { fail Problem.negative_amount(resource) }
+    if amount == 0 { continue }
+    total = amount.checked_add(amount_of(bundle, resource)) else fail Problem.too_large(resource)
+    bundle[resource] = total
+  }
+
+  bundle
+}
+
+pub fn amount_of(bundle: Bundle, resource: Str) -> Count { bundle.get(resource) else 0 }
+
+pub fn compete(a: Bundle, b: Bundle) -> Bool { a.any((resource, _) => b.has(resource)) }
