@@ -1,13 +1,19 @@
 // Why a call was refused. A case that holds a Text names the resource.
 pub type Problem =
+  | unknown_resource(Text)
+  | duplicate_resource(Text)
   | negative_amount(Text)
   | too_large(Text)  // It's more than the whole capacity, so no amount of waiting would help.
+  | not_held(Text)   // It's more than the grant holds.
 
 Problem is Shown {
   fn text(self) -> Text {
     match self {
+      :unknown_resource(resource) => "there's no resource named {resource}"
+      :duplicate_resource(resource) => "there's already a resource named {resource}"
       :negative_amount(resource) => "the amount of {resource} is negative"
       :too_large(resource) => "the amount of {resource} is more than its capacity"
+      :not_held(resource) => "the grant doesn't hold that much {resource}"
     }
   }
 }
