@@ -1,0 +1,99 @@
+// Decides who is granted what, and when. It never waits and has no clock: a request that times out
+// just leaves.
+
+import ./bundles { Bundle, Count, compete }
+import ./ledger { Holder, Ledger }
+import ./problems { Problem }
+
+// Ids go up in order of arrival. `passes` counts the later, competing requests that have been
+// granted while this one waited.
+pub data Waiter { id: Int, name: Text, bundle: Bundle, allowance: Count, passes: Count = 0 }
+
+pub type Line {
+  pub readonly ledger: Ledger = Ledger(),
+  pub readonly waiters: List<Waiter> = [],  // The oldest is first.
+  saved: Set<Text> = Set(),  // The resources that are wanted by waiters who can't be passed.
+  next_id: Int = 1,
+}
+
+pub fn Waiter.can_be_passed(self) -> Bool { @passes < @allowance }
+
+pub fn Line.new() -> Line { Line {} }
+
+pub fn Line.add_resource(edit self, resource: Str, capacity: Int) fails Problem {
+  if @ledger.resources.has(resource) { fail Problem.duplicate_resource(resource) }
+  if capacity < 0 { fail Problem.negative_amount(resource) }
+  @ledger.set_capacity(resource, capacity)
+}
+
+// Grants a request or puts it at the end of the line, and returns its id.
+pub fn Line.ask(edit self, name: Str, take bundle: Bundle, allowance: Count) -> Int fails Problem {
+  for resource, amount in bundle {
+    usage = @ledger.resources.get(resource) else fail Problem.unknown_resource(resource)
+    if amount > usage.capacity { fail Problem.too_large(resource) }
+  }
+
+  id = @next_id
+  @next_id += 1
+  _ = @admit(Waiter { id, name, bundle, allowance })
+  id
+}
+
+// Returns part of a grant. The result has the ids of the waiters that were granted because of it.
+pub fn Line.give_back(edit self, id: Int, part: Bundle) -> List<Int> fails Problem {
+  @ledger.give_back(id, part)
+  @readmit(@take_waiters())
+}
+
+// Ends a request, whether it was waiting or granted, and does nothing if it has already ended. The
+// result has the ids of the waiters that were granted because of it.
+pub fn Line.leave(edit self, id: Int) -> List<Int> {
+  var waiters = @take_waiters()
+  waiters.retain(waiter => waiter.id != id)
+  @ledger.release(id)
+  @readmit(waiters)
+}
+
+// Grants a request that's later than all the waiters, or else puts it behind them. Returns whether
+// it was granted.
+fn Line.admit(edit self, take request: Waiter) -> Bool {
+  if not @ledger.fits(request.bundle) or request.bundle.any((resource, _) => @saved.has(resource)) {
+    save_if_due(edit @saved, request)
+    @waiters.push(request)
+    return false
+  }
+
+  for edit waiter in @waiters {
+    if compete(request.bundle, waiter.bundle) {
+      waiter.passes += 1
+      save_if_due(edit @saved, waiter)
+    }
+  }
+
+  Waiter { id, name, bundle, .. } = take request
+  @ledger.grant(id, Holder { name, bundle })
+  true
+}
+
+fn save_if_due(edit saved: Set<Text>, waiter: Waiter) {
+  if waiter.can_be_passed() { return }
+  for resource, _ in waiter.bundle { saved.add(resource) }
+}
+
+fn Line.take_waiters(edit self) -> List<Waiter> {
+  @saved.clear()
+  replace(edit @waiters, [])
+}
+
+// Has the waiters arrive again in order, with the passes that they've had so far. Once is enough,
+// since granting a request never helps an earlier one.
+fn Line.readmit(edit self, take waiters: List<Waiter>) -> List<Int> {
+  var granted = List<Int>()
+  @waiters.reserve(waiters.size)
+  for waiter in take waiters {
+    id = waiter.id
+    if @admit(waiter) { granted.push(id) }
+  }
+
+  granted
+}
