@@ -1,7 +1,7 @@
 // Decides who is granted what, and when. It never waits and has no clock: a request that times out
 // just leaves.
 
-import ./bundles { Bundle, Count, compete }
+import ./bundles { Bundle, Count, amount_of, compete }
 import ./ledger { Holder, Ledger }
 import ./problems { Problem }
 
@@ -16,7 +16,14 @@ pub type Line {
   next_id: Int = 1,
 }
 
+// The ids of the waiters whose waits were ended by a change of capacity.
+pub data Resized { granted: List<Int>, refused: List<Int> }
+
 pub fn Waiter.can_be_passed(self) -> Bool { @passes < @allowance }
+
+fn Waiter.exceeds(self, resource: Str, capacity: Count) -> Bool {
+  amount_of(@bundle, resource) > capacity
+}
 
 pub fn Line.new() -> Line { Line {} }
 
@@ -24,6 +31,19 @@ pub fn Line.add_resource(edit self, resource: Str, capacity: Int) fails Problem 
   if @ledger.resources.has(resource) { fail Problem.duplicate_resource(resource) }
   if capacity < 0 { fail Problem.negative_amount(resource) }
   @ledger.set_capacity(resource, capacity)
+}
+
+// Refuses the waiters that want more than the new capacity. If they stayed, they would hold up
+// others for a bundle that can't be granted.
+pub fn Line.set_capacity(edit self, resource: Str, capacity: Int) -> Resized fails Problem {
+  if not @ledger.resources.has(resource) { fail Problem.unknown_resource(resource) }
+  if capacity < 0 { fail Problem.negative_amount(resource) }
+
+  var waiters = @take_waiters()
+  refused = waiters.filter(waiter => waiter.exceeds(resource, capacity)).map(waiter => waiter.id)
+  waiters.retain(waiter => not waiter.exceeds(resource, capacity))
+  @ledger.set_capacity(resource, capacity)
+  Resized { granted: @readmit(waiters), refused }
 }
 
 // Grants a request or puts it at the end of the line, and returns its id.

@@ -82,3 +82,31 @@ test "the largest amounts don't overflow" {
   second = line.ask_for([("cpu", most)], most)
   expect line.leave(first) == [second]
 }
+
+test "growing a resource grants the waiters that now fit" {
+  var line = line_with([("cpu", 2)])
+  _ = line.ask_for([("cpu", 2)])
+  waiters = [line.ask_for([("cpu", 2)]), line.ask_for([("cpu", 1)]), line.ask_for([("cpu", 1)])]
+  expect line.set_capacity("cpu", 5) == Resized { granted: waiters[..2], refused: [] }
+}
+
+test "shrinking keeps the grants, and refuses only the waiters that can never fit" {
+  var line = line_with([("cpu", 4), ("ram", 1)])
+  holder = line.ask_for([("cpu", 4)])
+  large = line.ask_for([("cpu", 3), ("ram", 1)])
+  exact = line.ask_for([("cpu", 2)])
+  behind_large = line.ask_for([("ram", 1)])
+  expect line.set_capacity("cpu", 2) == Resized { granted: [behind_large], refused: [large] }
+  expect line.ledger.held_by(holder, "cpu") == 4
+  expect line.give_back(holder, bundles.of([("cpu", 3)])) == []
+  expect line.leave(holder) == [exact]
+}
+
+test "a bad capacity changes nothing" {
+  var line = line_with([("cpu", 1)])
+  _ = [line.ask_for([("cpu", 1)]), line.ask_for([("cpu", 1)])]
+  before = copy line
+  expect line.set_capacity("cpu", -1) fails :negative_amount("cpu")
+  expect line.set_capacity("gpu", 1) fails :unknown_resource("gpu")
+  expect line == before
+}
