@@ -17,3 +17,4 @@
 ## Other rules
 - In a bundle, a resource that's named twice has its amounts added up, and an amount of 0 is left out. An empty bundle is granted at once.
 - A call that's refused changes nothing.
+- Blockers are listed oldest first. They're all the holders of each resource that the waiter lacks, and all the earlier, competing waiters whose allowances have run out.
