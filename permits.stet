@@ -1,4 +1,108 @@
 // A waiting list for bundles of counted resources, where small requests may pass a large one only a
 // limited number of times.
+//
+//     with Permits = Pool([("connections", 4), ("memory", 8)]) {
+//       request = Request { name: "report", bundle: [("connections", 3), ("memory", 2)], allowance: 5 }
+//       grant = permits.acquire(request, 10s)
+//       …
+//       grant.release()
+//     }
 
 pub module
+
+import tasks
+import ./core/bundles
+import ./core/line { Line }
+import ./core/problems
+
+pub type Problem = problems.Problem
+
+// All the tasks and cores inside a `with Permits = …` share its pool.
+pub locked port Permits = Pool
+
+// `name` identifies the request to those that it blocks, and needn't be unique. `allowance` is how
+// many later requests for any of the same resources may be granted while this one waits.
+pub data Request { name: Text, bundle: List<(Text, Int)>, allowance: Size }
+
+// A bundle that has been granted. What's left of it goes back to the pool when it's dropped, or
+// when a panic or a limit stops the work that owns it.
+pub unique type Grant { entry: Entry }
+
+// A request that's in the pool, whether it's waiting or granted. One cleanup covers both, so a
+// grant that's made just as its caller gives up isn't lost.
+unique type Entry { key: Key } cleanup Permits.leave(key)
+
+data Key { id: Int, decided: tasks.Notify }
+
+// Waits until the whole bundle is granted. With a timeout of 0s it succeeds only if it needn't
+// wait.
+pub fn acquire(request: Request, timeout: Duration) -> Grant fails Problem uses Permits, tasks {
+  // A task that can't use a grant mustn't spend other requests' allowances on one.
+  fail_if_canceled()
+  entry = Entry { key: Permits.ask(request) }
+  if not entry.key.decided.wait_until(timeout, () => Permits.is_granted(entry.key)) {
+    fail_if_canceled()
+    fail Problem.timed_out
+  }
+
+  Grant { entry }
+}
+
+fn fail_if_canceled() fails Problem {
+  reason = tasks.cancel_reason() else return
+  fail if reason is :timed_out { Problem.timed_out } else { Problem.canceled }
+}
+
+// Returns part of the bundle, and keeps the rest.
+pub fn Grant.give_back(self, part: [(Text, Int)]) fails Problem uses Permits {
+  Permits.give_back(@entry.key, part)
+}
+
+// Returns all that's left of the bundle.
+pub fn Grant.release(take self) uses Permits { _ = take self }
+
+// How much of a resource this grant still holds.
+pub fn Grant.held(self, resource: Str) -> Int uses Permits { Permits.held_by(@entry.key, resource) }
+
+// The resources, and the requests that hold them or wait for them.
+pub port type Pool { line: Line, to_wake: Map<Int, tasks.Notify> = Map() }
+
+// Makes a pool from each resource's name and capacity.
+pub fn Pool.new(capacities: [(Text, Int)]) -> Pool fails Problem {
+  var pool = Pool { line: Line() }
+  for (resource, capacity) in capacities { pool.add_resource(resource, capacity) }
+  pool
+}
+
+pub fn Pool.add_resource(edit self, resource: Str, capacity: Int) fails Problem {
+  @line.add_resource(resource, capacity)
+}
+
+internal fn Pool.ask(edit self, request: Request) -> Key fails Problem uses tasks {
+  id = @line.ask(request.name, bundles.of(request.bundle), request.allowance)
+  key = Key { id, decided: tasks.Notify.new() }
+  if not @line.ledger.grants.has(id) { @to_wake[id] = key.decided }
+  key
+}
+
+internal fn Pool.is_granted(self, key: Key) -> Bool { @line.ledger.grants.has(key.id) }
+
+internal fn Pool.held_by(self, key: Key, resource: Str) -> Int {
+  @line.ledger.held_by(key.id, resource)
+}
+
+internal fn Pool.give_back(edit self, key: Key, part: [(Text, Int)]) fails Problem uses tasks {
+  @wake(@line.give_back(key.id, bundles.of(part)))
+}
+
+internal fn Pool.leave(edit self, key: Key) uses tasks {
+  _ = @to_wake.swap_remove(key.id)
+  @wake(@line.leave(key.id))
+}
+
+fn Pool.wake(edit self, ids: [Int]) {
+  for id in ids {
+    decided = @to_wake.swap_remove(id) else panic("each waiter is decided once")
+    decided.wake_all()
+  }
+}

@@ -5,6 +5,8 @@ pub type Problem =
   | negative_amount(Text)
   | too_large(Text)  // It's more than the whole capacity, so no amount of waiting would help.
   | not_held(Text)   // It's more than the grant holds.
+  | timed_out        // The call's timeout or the task's deadline passed.
+  | canceled         // The task was canceled while it waited.
 
 Problem is Shown {
   fn text(self) -> Text {
@@ -14,6 +16,8 @@ Problem is Shown {
       :negative_amount(resource) => "the amount of {resource} is negative"
       :too_large(resource) => "the amount of {resource} is more than its capacity"
       :not_held(resource) => "the grant doesn't hold that much {resource}"
+      :timed_out => "the bundle wasn't granted in time"
+      :canceled => "the wait for the bundle was canceled"
     }
   }
 }
