@@ -11,10 +11,13 @@
 pub module
 
 import tasks
+import ./core/blockers
 import ./core/bundles
 import ./core/line { Line }
 import ./core/problems
 
+pub type Blocker = blockers.Blocker
+pub type Reason = blockers.Reason
 pub type Problem = problems.Problem
 
 // All the tasks and cores inside a `with Permits = …` share its pool.
@@ -23,6 +26,10 @@ pub locked port Permits = Pool
 // `name` identifies the request to those that it blocks, and needn't be unique. `allowance` is how
 // many later requests for any of the same resources may be granted while this one waits.
 pub data Request { name: Text, bundle: List<(Text, Int)>, allowance: Size }
+
+// A place in line, which is given up when the ticket is dropped. Its bundle is granted when its
+// turn comes, whether or not anyone is waiting on the ticket just then.
+pub unique type Ticket { entry: Entry }
 
 // A bundle that has been granted. What's left of it goes back to the pool when it's dropped, or
 // when a panic or a limit stops the work that owns it.
@@ -37,16 +44,40 @@ data Key { id: Int, decided: tasks.Notify }
 // Waits until the whole bundle is granted. With a timeout of 0s it succeeds only if it needn't
 // wait.
 pub fn acquire(request: Request, timeout: Duration) -> Grant fails Problem uses Permits, tasks {
+  ask(request).collect(timeout)
+}
+
+// Joins the line without waiting. Use this to learn who is in the way while you wait.
+pub fn ask(request: Request) -> Ticket fails Problem uses Permits, tasks {
   // A task that can't use a grant mustn't spend other requests' allowances on one.
   fail_if_canceled()
-  entry = Entry { key: Permits.ask(request) }
-  if not entry.key.decided.wait_until(timeout, () => Permits.is_granted(entry.key)) {
-    fail_if_canceled()
-    fail Problem.timed_out
-  }
+  Ticket { entry: Entry { key: Permits.ask(request) } }
+}
 
+// Waits for at most `time`, and returns whether the bundle has been granted. The ticket keeps its
+// place either way. It fails if the task is canceled or past its deadline, so a loop can't spin.
+pub fn Ticket.wait(self, time: Duration) -> Bool fails Problem uses Permits, tasks {
+  key = @entry.key
+  if key.decided.wait_until(time, () => Permits.is_granted(key)) { return true }
+  fail_if_canceled()
+  false
+}
+
+// Waits for the grant, and leaves the line if it doesn't come in time.
+pub fn Ticket.collect(take self, timeout: Duration) -> Grant fails Problem uses Permits, tasks {
+  if not @wait(timeout) { fail Problem.timed_out }
+  Ticket { entry } = take self
   Grant { entry }
 }
+
+// Returns the requests that are in this one's way, oldest first. The list is empty only if the wait
+// is over.
+pub fn Ticket.blockers(self) -> List<Blocker> uses Permits { Permits.blockers(@entry.key) }
+
+// The id by which a Blocker refers to this request. Its grant has the same one.
+pub fn Ticket.id(self) -> Int { @entry.key.id }
+
+pub fn Grant.id(self) -> Int { @entry.key.id }
 
 fn fail_if_canceled() fails Problem {
   reason = tasks.cancel_reason() else return
@@ -86,6 +117,8 @@ internal fn Pool.ask(edit self, request: Request) -> Key fails Problem uses task
 }
 
 internal fn Pool.is_granted(self, key: Key) -> Bool { @line.ledger.grants.has(key.id) }
+
+internal fn Pool.blockers(self, key: Key) -> List<Blocker> { blockers.of(@line, key.id) }
 
 internal fn Pool.held_by(self, key: Key, resource: Str) -> Int {
   @line.ledger.held_by(key.id, resource)

@@ -99,3 +99,35 @@ test "a panic frees both what its work held and its place in line"
 
   expect is_free(2)
 }
+
+test "a ticket keeps its place between waits, and names its blockers"
+    with Permits = Pool([("cpu", 3)]) {
+  ann = acquire(cpus("ann", 2), 0s)
+  large = ask(cpus("large", 3))
+  small = ask(cpus("small", 1))
+  expect not large.wait(1s) and not small.wait(1s)
+  expect large.blockers()
+    == [Blocker { id: ann.id(), name: "ann", reason: :holds, amounts: [("cpu", 2)] }]
+  expect small.blockers()
+    == [Blocker { id: large.id(), name: "large", reason: :goes_first, amounts: [("cpu", 3)] }]
+
+  ann.release()
+  expect large.wait(0s) and large.blockers() == []
+  grant = large.collect(0s)
+  expect grant.held("cpu") == 3 and small.blockers().map(blocker => blocker.id) == [grant.id()]
+}
+
+test "dropping a ticket frees a bundle that was never collected" with Permits = Pool([("cpu", 1)]) {
+  ann = acquire(cpus("ann", 1), 0s)
+  ticket = ask(cpus("bo", 1))
+  ann.release()
+  expect not is_free(1)
+  _ = take ticket
+  expect is_free(1)
+}
+
+test "a loop of waits ends at the task's deadline" with Permits = Pool([("cpu", 1)]) {
+  _grant = acquire(cpus("ann", 1), 0s)
+  ticket = ask(cpus("bo", 1))
+  expect tasks.limit_waits(1m, () => while not ticket.wait(7s) {}) fails :timed_out
+}
