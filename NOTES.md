@@ -18,3 +18,6 @@
 - In a bundle, a resource that's named twice has its amounts added up, and an amount of 0 is left out. An empty bundle is granted at once.
 - A call that's refused changes nothing.
 - Blockers are listed oldest first. They're all the holders of each resource that the waiter lacks, and all the earlier, competing waiters whose allowances have run out.
+- A ticket that a shrink has refused stays refused, even if the capacity grows again.
+- A task that's already canceled or past its deadline can't join the line, even for a bundle that's free.
+- If a grant is made just as the timeout ends, the caller gets either the grant or `:timed_out`. In the second case the bundle goes straight back.

@@ -13,10 +13,14 @@ pub module
 import tasks
 import ./core/blockers
 import ./core/bundles
+import ./core/ledger
 import ./core/line { Line }
 import ./core/problems
 
+pub type Count = bundles.Count
+
 pub type Blocker = blockers.Blocker
+pub type Usage = ledger.Usage
 pub type Reason = blockers.Reason
 pub type Problem = problems.Problem
 
@@ -96,7 +100,11 @@ pub fn Grant.release(take self) uses Permits { _ = take self }
 pub fn Grant.held(self, resource: Str) -> Int uses Permits { Permits.held_by(@entry.key, resource) }
 
 // The resources, and the requests that hold them or wait for them.
-pub port type Pool { line: Line, to_wake: Map<Int, tasks.Notify> = Map() }
+pub port type Pool {
+  line: Line,
+  to_wake: Map<Int, tasks.Notify> = Map(),
+  refusals: Map<Int, Problem> = Map(),  // For the tickets that a shrink has turned away.
+}
 
 // Makes a pool from each resource's name and capacity.
 pub fn Pool.new(capacities: [(Text, Int)]) -> Pool fails Problem {
@@ -109,6 +117,18 @@ pub fn Pool.add_resource(edit self, resource: Str, capacity: Int) fails Problem 
   @line.add_resource(resource, capacity)
 }
 
+// Grants are kept, even if they come to more than the new capacity. A waiter that wants more than
+// the new capacity fails with `:too_large`.
+pub fn Pool.set_capacity(edit self, resource: Str, capacity: Int) fails Problem uses tasks {
+  resized = @line.set_capacity(resource, capacity)
+  for id in resized.refused { @refusals[id] = :too_large(resource) }
+  @wake(resized.refused)
+  @wake(resized.granted)
+}
+
+// Returns a resource's capacity and how much of it is held, or none if there's no such resource.
+pub fn Pool.usage(self, resource: Str) -> Usage? { @line.ledger.resources.get(resource) }
+
 internal fn Pool.ask(edit self, request: Request) -> Key fails Problem uses tasks {
   id = @line.ask(request.name, bundles.of(request.bundle), request.allowance)
   key = Key { id, decided: tasks.Notify.new() }
@@ -116,7 +136,10 @@ internal fn Pool.ask(edit self, request: Request) -> Key fails Problem uses task
   key
 }
 
-internal fn Pool.is_granted(self, key: Key) -> Bool { @line.ledger.grants.has(key.id) }
+internal fn Pool.is_granted(self, key: Key) -> Bool fails Problem {
+  if @refusals.get(key.id) is some(problem) { fail problem }
+  @line.ledger.grants.has(key.id)
+}
 
 internal fn Pool.blockers(self, key: Key) -> List<Blocker> { blockers.of(@line, key.id) }
 
@@ -130,6 +153,7 @@ internal fn Pool.give_back(edit self, key: Key, part: [(Text, Int)]) fails Probl
 
 internal fn Pool.leave(edit self, key: Key) uses tasks {
   _ = @to_wake.swap_remove(key.id)
+  _ = @refusals.swap_remove(key.id)
   @wake(@line.leave(key.id))
 }
 

@@ -131,3 +131,53 @@ test "a loop of waits ends at the task's deadline" with Permits = Pool([("cpu", 
   ticket = ask(cpus("bo", 1))
   expect tasks.limit_waits(1m, () => while not ticket.wait(7s) {}) fails :timed_out
 }
+
+test "a shrink keeps the grants, and at once fails a waiter that can never fit"
+    with Permits = Pool([("cpu", 4)]) {
+  sim.set_max_delay(0ms)
+  start = Clock.monotonic()
+  grant = acquire(cpus("ann", 3), 0s)
+  _ = tasks.all(
+    () => { expect acquire(cpus("bo", 2), 1m) fails :too_large("cpu") },
+    () => {
+      _ = tasks.sleep(1s)
+      Permits.set_capacity("cpu", 1)
+    },
+  )
+
+  expect Clock.monotonic() - start == 1s
+  expect grant.held("cpu") == 3 and Permits.usage("cpu") == Usage { capacity: 1, held: 3 }
+}
+
+test "a refusal stands, even if the capacity grows again" with Permits = Pool([("cpu", 1)]) {
+  _grant = acquire(cpus("ann", 1), 0s)
+  ticket = ask(cpus("bo", 1))
+  Permits.set_capacity("cpu", 0)
+  Permits.set_capacity("cpu", 9)
+  expect ticket.wait(1s) fails :too_large("cpu")
+  expect ticket.blockers() == []
+}
+
+test "growing a resource wakes its waiters" with Permits = Pool([]) {
+  expect Permits.usage("cpu") is none
+  Permits.add_resource("cpu", 1)
+  _grant = acquire(cpus("ann", 1), 0s)
+  _ = tasks.all(
+    () => hold(cpus("bo", 1), 1s),
+    () => {
+      _ = tasks.sleep(1s)
+      Permits.set_capacity("cpu", 2)
+    },
+  )
+
+  expect Permits.usage("cpu") == Usage { capacity: 2, held: 1 }
+}
+
+test "the pool remembers nothing of requests that have ended" {
+  var pool = Pool([("cpu", 2)])
+  keys = [2, 1, 2, 1].map(amount => pool.ask(cpus("someone", amount)))
+  pool.set_capacity("cpu", 1)
+  for _, key in reverse keys { pool.leave(key) }
+  expect pool.to_wake.is_empty() and pool.refusals.is_empty()
+  expect pool.line.waiters.is_empty() and pool.line.ledger.grants.is_empty()
+}
