@@ -41,9 +41,18 @@ pub unique type Grant { entry: Entry }
 
 // A request that's in the pool, whether it's waiting or granted. One cleanup covers both, so a
 // grant that's made just as its caller gives up isn't lost.
-unique type Entry { key: Key } cleanup Permits.leave(key)
+unique type Entry { key: Key } cleanup leave(key)
 
-data Key { id: Int, decided: tasks.Notify }
+data Key { pool: tasks.Notify, id: Int, decided: tasks.Notify }
+
+// Under another `with Permits`, a key's id would stand for somebody else's request. This runs in
+// the caller and not in the pool, where a panic would end the whole program.
+fn Key.checked(self) -> Key {
+  if not Permits.has_issued(self) { panic("a ticket or a grant was used under another pool") }
+  self
+}
+
+fn leave(key: Key) { Permits.leave(key.checked()) }
 
 // Waits until the whole bundle is granted. With a timeout of 0s it succeeds only if it needn't
 // wait.
@@ -61,7 +70,7 @@ pub fn ask(request: Request) -> Ticket fails Problem uses Permits, tasks {
 // Waits for at most `time`, and returns whether the bundle has been granted. The ticket keeps its
 // place either way. It fails if the task is canceled or past its deadline, so a loop can't spin.
 pub fn Ticket.wait(self, time: Duration) -> Bool fails Problem uses Permits, tasks {
-  key = @entry.key
+  key = @entry.key.checked()
   if key.decided.wait_until(time, () => Permits.is_granted(key)) { return true }
   fail_if_canceled()
   false
@@ -76,7 +85,9 @@ pub fn Ticket.collect(take self, timeout: Duration) -> Grant fails Problem uses 
 
 // Returns the requests that are in this one's way, oldest first. The list is empty only if the wait
 // is over.
-pub fn Ticket.blockers(self) -> List<Blocker> uses Permits { Permits.blockers(@entry.key) }
+pub fn Ticket.blockers(self) -> List<Blocker> uses Permits {
+  Permits.blockers(@entry.key.checked())
+}
 
 // The id by which a Blocker refers to this request. Its grant has the same one.
 pub fn Ticket.id(self) -> Int { @entry.key.id }
@@ -90,25 +101,28 @@ fn fail_if_canceled() fails Problem {
 
 // Returns part of the bundle, and keeps the rest.
 pub fn Grant.give_back(self, part: [(Text, Int)]) fails Problem uses Permits {
-  Permits.give_back(@entry.key, part)
+  Permits.give_back(@entry.key.checked(), part)
 }
 
 // Returns all that's left of the bundle.
 pub fn Grant.release(take self) uses Permits { _ = take self }
 
 // How much of a resource this grant still holds.
-pub fn Grant.held(self, resource: Str) -> Int uses Permits { Permits.held_by(@entry.key, resource) }
+pub fn Grant.held(self, resource: Str) -> Int uses Permits {
+  Permits.held_by(@entry.key.checked(), resource)
+}
 
 // The resources, and the requests that hold them or wait for them.
-pub port type Pool {
+pub unique port type Pool {
+  identity: tasks.Notify,  // It's never woken, but no other pool has the same one.
   line: Line,
   to_wake: Map<Int, tasks.Notify> = Map(),
   refusals: Map<Int, Problem> = Map(),  // For the tickets that a shrink has turned away.
 }
 
 // Makes a pool from each resource's name and capacity.
-pub fn Pool.new(capacities: [(Text, Int)]) -> Pool fails Problem {
-  var pool = Pool { line: Line() }
+pub fn Pool.new(capacities: [(Text, Int)]) -> Pool fails Problem uses tasks {
+  var pool = Pool { identity: tasks.Notify.new(), line: Line() }
   for (resource, capacity) in capacities { pool.add_resource(resource, capacity) }
   pool
 }
@@ -131,10 +145,12 @@ pub fn Pool.usage(self, resource: Str) -> Usage? { @line.ledger.resources.get(re
 
 internal fn Pool.ask(edit self, request: Request) -> Key fails Problem uses tasks {
   id = @line.ask(request.name, bundles.of(request.bundle), request.allowance)
-  key = Key { id, decided: tasks.Notify.new() }
+  key = Key { pool: @identity, id, decided: tasks.Notify.new() }
   if not @line.ledger.grants.has(id) { @to_wake[id] = key.decided }
   key
 }
+
+internal fn Pool.has_issued(self, key: Key) -> Bool { key.pool == @identity }
 
 internal fn Pool.is_granted(self, key: Key) -> Bool fails Problem {
   if @refusals.get(key.id) is some(problem) { fail problem }

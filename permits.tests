@@ -181,3 +181,15 @@ test "the pool remembers nothing of requests that have ended" {
   expect pool.to_wake.is_empty() and pool.refusals.is_empty()
   expect pool.line.waiters.is_empty() and pool.line.ledger.grants.is_empty()
 }
+
+test "a grant can't be used under another pool" with Permits = Pool([("cpu", 1)]) {
+  sim.allow_panics(1)
+  outer = acquire(cpus("ann", 1), 0s)
+  with Permits = Pool([("cpu", 1)]) {
+    inner = acquire(cpus("bo", 1), 0s)
+    expect tasks.isolated(() => outer.give_back([("cpu", 1)])) fails tasks.StopReport { .. }
+    expect inner.id() == outer.id() and inner.held("cpu") == 1
+  }
+
+  expect outer.held("cpu") == 1
+}
