@@ -1,0 +1,124 @@
+// Has several callers use one pool at the same time, through the public interface alone.
+
+import cores
+import permits { Permits, Pool, Request }
+import sim
+import tasks
+
+// What the callers believe that they hold, which is kept apart from the pool's own books.
+locked port Meter = Tally { add, peak }
+
+type Tally { in_use: Map<Text, Int> = Map(), peaks: Map<Text, Int> = Map() }
+
+fn Tally.add(edit self, amounts: [(Text, Int)], sign: Int) {
+  for (resource, amount) in amounts {
+    @in_use.get_or_insert(resource, 0) += sign * amount
+    @peaks[resource] = max(@peak(resource), @in_use[resource])
+  }
+}
+
+fn Tally.peak(self, resource: Str) -> Int { @peaks.get(resource) else 0 }
+
+type Outcome = done | timed_out | refused
+
+// Holds a bundle for a while, and gives its ram back halfway through.
+fn work(cpu: Int, ram: Int, allowance: Size, timeout: Duration) -> Outcome {
+  request = Request { name: "worker", bundle: [("cpu", cpu), ("ram", ram)], allowance }
+  grant = permits.acquire(request, timeout) catch problem {
+    if problem is :timed_out { return :timed_out }
+    expect problem == :too_large("cpu")
+    return :refused
+  }
+
+  expect grant.held("cpu") == cpu and grant.held("ram") == ram
+  Meter.add(request.bundle, 1)
+  _ = tasks.sleep(5ms)
+  Meter.add([("ram", ram)], -1)
+  grant.give_back([("ram", ram)])
+  _ = tasks.sleep(5ms)
+  expect grant.held("cpu") == cpu
+  Meter.add([("cpu", cpu)], -1)
+  :done
+}
+
+// Nothing was over-granted, nothing is still held, and nothing is saved for a waiter that has left.
+fn expect_sound(cpu: Int) {
+  expect Meter.peak("cpu") <= 3 and Meter.peak("ram") <= 2
+  everything = Request { name: "audit", bundle: [("cpu", cpu), ("ram", 2)], allowance: 0 }
+  expect permits.acquire(everything, 0s) succeeds
+}
+
+const bundles: List<(Int, Int)> = [(1, 2), (3, 1), (2, 0), (0, 1), (1, 1)]
+
+with Permits = Pool([("cpu", 3), ("ram", 2)]), Meter = Tally {}
+
+test "patient callers on several cores are all served" {
+  allowance = each(0, 1)
+  outcomes =
+    simulate(only: [], () => cores.map(bundles, ((cpu, ram)) => work(cpu, ram, allowance, forever)))
+  expect outcomes.all(outcome => outcome == :done)
+  expect_sound(3)
+}
+
+test "timeouts that race with grants lose nothing" {
+  timeout = 1ms * each(0, 5, 10, 20)
+  outcomes =
+    simulate(only: [], () => cores.map(bundles, ((cpu, ram)) => work(cpu, ram, 1, timeout)))
+  expect outcomes.has(:done) and not outcomes.has(:refused)
+  expect_sound(3)
+}
+
+test "deadlines that cut callers short lose nothing" {
+  simulate(() => {
+    outcomes = tasks.map(
+      bundles,
+      ((cpu, ram)) => tasks.limit_waits(1ms * Sim.below(40), () => work(cpu, ram, 1, forever)),
+    )
+    expect not outcomes.has(:refused)
+  })
+
+  expect_sound(3)
+}
+
+test "a shrink that races with callers turns away only the one that's too large" {
+  outcomes = simulate(only: [], () => cores.map(bundles, ((cpu, ram)) => {
+    outcome = work(cpu, ram, 1, forever)
+    Permits.set_capacity("cpu", 2)
+    outcome
+  }))
+
+  for at, (cpu, _) in bundles {
+    expect outcomes[at] == :done or (outcomes[at] == :refused and cpu == 3)
+  }
+
+  expect_sound(2)
+}
+
+test "an endless stream of small requests doesn't starve a large one" {
+  outcome = simulate(
+    only: [],
+    () => tasks.cancel_when(
+      () => {
+        _ = tasks.sleep(20ms)
+        work(3, 2, 4, 10s)
+      },
+      () => tasks.each_index(3, n => {
+        _ = tasks.sleep(3ms * n)
+        while tasks.may_wait() { hold_one_cpu() }
+      }),
+    ),
+  )
+  expect outcome == :done
+  expect_sound(3)
+}
+
+fn hold_one_cpu() {
+  _grant = permits.acquire(
+    Request { name: "small", bundle: [("cpu", 1)], allowance: 0 },
+    forever,
+  ) catch :canceled {
+    return
+  }
+
+  _ = tasks.sleep(10ms)
+}
