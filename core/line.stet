@@ -68,9 +68,22 @@ pub fn Line.give_back(edit self, id: Int, part: Bundle) -> List<Int> fails Probl
 // Ends a request, whether it was waiting or granted, and does nothing if it has already ended. The
 // result has the ids of the waiters that were granted because of it.
 pub fn Line.leave(edit self, id: Int) -> List<Int> {
+  if @ledger.grants.has(id) {
+    @ledger.release(id)
+    return @readmit(@take_waiters())
+  }
+
+  position = @waiters.find_where(waiter => waiter.id == id) else return []
+
+  // A waiter that can be passed holds nobody up. Skipping the others keeps a flood of timeouts
+  // cheap.
+  if @waiters[position].can_be_passed() {
+    _ = @waiters.remove(position)
+    return []
+  }
+
   var waiters = @take_waiters()
-  waiters.retain(waiter => waiter.id != id)
-  @ledger.release(id)
+  _ = waiters.remove(position)
   @readmit(waiters)
 }
 
