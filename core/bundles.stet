@@ -24,3 +24,14 @@ pub fn of(amounts: [(Text, Int)]) -> Bundle fails Problem {
 pub fn amount_of(bundle: Bundle, resource: Str) -> Count { bundle.get(resource) else 0 }
 
 pub fn compete(a: Bundle, b: Bundle) -> Bool { a.any((resource, _) => b.has(resource)) }
+
+pub fn subtract(edit bundle: Bundle, part: Bundle) {
+  claim every resource: Text {
+    amount_of(bundle, resource) == amount_of(old bundle, resource) - amount_of(part, resource)
+  }
+
+  for resource, amount in part {
+    left = amount_of(bundle, resource) - amount
+    if left == 0 { _ = bundle.swap_remove(resource) } else { bundle[resource] = left }
+  }
+}

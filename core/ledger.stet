@@ -13,6 +13,15 @@ pub type Ledger {
   pub readonly resources: Map<Text, Usage> = Map(),
   pub readonly grants: Map<Int, Holder> = Map(),
 }
+  // The running totals are right, so no unit is lost or returned twice.
+  claim every resource: Text {
+    held_in(@resources, resource)
+      == @grants.values().sum(holder => amount_of(holder.bundle, resource))
+  }
+
+spec fn held_in(resources: Map<Text, Usage>, resource: Str) -> Int {
+  resources.get(resource)?.held else 0
+}
 
 pub fn Ledger.new() -> Ledger { Ledger {} }
 
@@ -31,11 +40,26 @@ pub fn Ledger.fits(self, bundle: Bundle) -> Bool {
 
 // Adds the resource if it's new.
 pub fn Ledger.set_capacity(edit self, resource: Str, capacity: Count) {
+  claim identical(@grants, old @grants)
+  claim every other: Text {
+    @capacity(other) == (if other == resource { capacity } else { (old self).capacity(other) })
+      and @held(other) == (old self).held(other)
+  }
+
   @resources[resource] = Usage { capacity, held: @held(resource) }
 }
 
 pub fn Ledger.grant(edit self, id: Int, take holder: Holder) {
   proved require @fits(holder.bundle) and not @grants.has(id)
+  claim identical(@grants.get(id), some(old holder))
+  claim every other: Int {
+    other == id or identical(@grants.get(other), (old @grants).get(other))
+  }
+
+  claim every resource: Text {
+    @capacity(resource) == (old self).capacity(resource)
+      and @held(resource) == (old self).held(resource) + amount_of((old holder).bundle, resource)
+  }
 
   for resource, amount in holder.bundle { usage_of(edit @resources, resource).held += amount }
   @grants[id] = holder
@@ -43,16 +67,28 @@ pub fn Ledger.grant(edit self, id: Int, take holder: Holder) {
 
 // Returns part of a grant. The grant lasts until it's released, even if nothing is left of it.
 pub fn Ledger.give_back(edit self, id: Int, part: Bundle) fails Problem {
+  claim fails == any resource, amount in part { amount > (old self).held_by(id, resource) }
+  claim if fails { identical(self, old self) }
+  claim @grants.has(id) == (old @grants).has(id)
+  claim every other: Int {
+    other == id or identical(@grants.get(other), (old @grants).get(other))
+  }
+
+  claim every resource: Text { @capacity(resource) == (old self).capacity(resource) }
+  claim if succeeds {
+    every resource: Text {
+      @held_by(id, resource) == (old self).held_by(id, resource) - amount_of(part, resource)
+        and @held(resource) == (old self).held(resource) - amount_of(part, resource)
+    }
+  }
+
   for resource, amount in part {
     if amount > @held_by(id, resource) { fail Problem.not_held(resource) }
   }
 
   edit holder = @grants.get(id) else return
-  for resource, amount in part {
-    usage_of(edit @resources, resource).held -= amount
-    left = amount_of(holder.bundle, resource) - amount
-    if left == 0 { _ = holder.bundle.swap_remove(resource) } else { holder.bundle[resource] = left }
-  }
+  bundles.subtract(edit holder.bundle, part)
+  free(edit @resources, part)
 }
 
 pub fn Ledger.held_by(self, id: Int, resource: Str) -> Count {
@@ -61,8 +97,27 @@ pub fn Ledger.held_by(self, id: Int, resource: Str) -> Count {
 
 // Returns all that's left of a grant. It does nothing if there's no such grant.
 pub fn Ledger.release(edit self, id: Int) {
+  claim not @grants.has(id)
+  claim every other: Int {
+    other == id or identical(@grants.get(other), (old @grants).get(other))
+  }
+
+  claim every resource: Text {
+    @capacity(resource) == (old self).capacity(resource)
+      and @held(resource) == (old self).held(resource) - (old self).held_by(id, resource)
+  }
+
   holder = @grants.swap_remove(id) else return
-  for resource, amount in holder.bundle { usage_of(edit @resources, resource).held -= amount }
+  free(edit @resources, holder.bundle)
+}
+
+fn free(edit resources: Map<Text, Usage>, bundle: Bundle) {
+  claim every resource: Text {
+    held_in(resources, resource) == held_in(old resources, resource) - amount_of(bundle, resource)
+      and resources.get(resource)?.capacity == (old resources).get(resource)?.capacity
+  }
+
+  for resource, amount in bundle { usage_of(edit resources, resource).held -= amount }
 }
 
 fn usage_of(resources: Map<Text, Usage>, resource: Str) -> edit Usage {

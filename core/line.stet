@@ -1,6 +1,8 @@
 // Decides who is granted what, and when. It never waits and has no clock: a request that times out
 // just leaves.
 
+part promises
+
 import ./bundles { Bundle, Count, amount_of, compete }
 import ./ledger { Holder, Ledger }
 import ./problems { Problem }
@@ -15,6 +17,12 @@ pub type Line {
   saved: Set<Text> = Set(),  // The resources that are wanted by waiters who can't be passed.
   next_id: Int = 1,
 }
+  // A waiter holds nothing.
+  claim every waiter in @waiters { waiter.id < @next_id and not @ledger.grants.has(waiter.id) }
+  claim every id, _ in @ledger.grants { id < @next_id }
+  claim is_in_order(@waiters)
+  claim every pub method { grants_within_capacity(old @ledger, @ledger) }
+  claim every pub method except [give_back, leave] { keeps_grants(old @ledger, @ledger, none) }
 
 // The ids of the waiters whose waits were ended by a change of capacity.
 pub data Resized { granted: List<Int>, refused: List<Int> }
@@ -36,6 +44,18 @@ pub fn Line.add_resource(edit self, resource: Str, capacity: Int) fails Problem 
 // Refuses the waiters that want more than the new capacity. If they stayed, they would hold up
 // others for a bundle that can't be granted.
 pub fn Line.set_capacity(edit self, resource: Str, capacity: Int) -> Resized fails Problem {
+  claim fails == (capacity < 0 or not (old @ledger).resources.has(resource))
+  claim if fails { identical(self, old self) } else { @ledger.capacity(resource) == capacity }
+  claim if succeeds {
+    every waiter in old @waiters {
+      if amount_of(waiter.bundle, resource) > capacity {
+        result.refused.has(waiter.id)
+      } else {
+        @serves(waiter)
+      }
+    }
+  }
+
   if not @ledger.resources.has(resource) { fail Problem.unknown_resource(resource) }
   if capacity < 0 { fail Problem.negative_amount(resource) }
 
@@ -48,6 +68,14 @@ pub fn Line.set_capacity(edit self, resource: Str, capacity: Int) -> Resized fai
 
 // Grants a request or puts it at the end of the line, and returns its id.
 pub fn Line.ask(edit self, name: Str, take bundle: Bundle, allowance: Count) -> Int fails Problem {
+  claim fails == any resource, amount in old bundle { amount > (old @ledger).capacity(resource) }
+  claim if fails { identical(self, old self) }
+  claim if succeeds {
+    @serves(Waiter { id: result, name, bundle: old bundle, allowance })
+  }
+
+  claim every waiter in old @waiters { @serves(waiter) }
+
   for resource, amount in bundle {
     usage = @ledger.resources.get(resource) else fail Problem.unknown_resource(resource)
     if amount > usage.capacity { fail Problem.too_large(resource) }
@@ -61,6 +89,18 @@ pub fn Line.ask(edit self, name: Str, take bundle: Bundle, allowance: Count) -> 
 
 // Returns part of a grant. The result has the ids of the waiters that were granted because of it.
 pub fn Line.give_back(edit self, id: Int, part: Bundle) -> List<Int> fails Problem {
+  claim fails == any resource, amount in part { amount > (old @ledger).held_by(id, resource) }
+  claim if fails { identical(self, old self) }
+  claim keeps_grants(old @ledger, @ledger, id)
+  claim if succeeds and (old @ledger).grants.has(id) {
+    every resource: Text {
+      @ledger.held_by(id, resource)
+        == (old @ledger).held_by(id, resource) - amount_of(part, resource)
+    }
+  }
+
+  claim every waiter in old @waiters { @serves(waiter) }
+
   @ledger.give_back(id, part)
   @readmit(@take_waiters())
 }
@@ -68,6 +108,10 @@ pub fn Line.give_back(edit self, id: Int, part: Bundle) -> List<Int> fails Probl
 // Ends a request, whether it was waiting or granted, and does nothing if it has already ended. The
 // result has the ids of the waiters that were granted because of it.
 pub fn Line.leave(edit self, id: Int) -> List<Int> {
+  claim not @ledger.grants.has(id) and every waiter in @waiters { waiter.id != id }
+  claim keeps_grants(old @ledger, @ledger, id)
+  claim every waiter in old @waiters { waiter.id == id or @serves(waiter) }
+
   if @ledger.grants.has(id) {
     @ledger.release(id)
     return @readmit(@take_waiters())
@@ -90,6 +134,16 @@ pub fn Line.leave(edit self, id: Int) -> List<Int> {
 // Grants a request that's later than all the waiters, or else puts it behind them. Returns whether
 // it was granted.
 fn Line.admit(edit self, take request: Waiter) -> Bool {
+  proved require @may_admit(request)
+  claim @next_id == old @next_id
+  claim grants_within_capacity(old @ledger, @ledger) and keeps_grants(old @ledger, @ledger, none)
+  claim only_grants(old @ledger, @ledger)
+  claim every id, _ in @ledger.grants { id == (old request).id or (old @ledger).grants.has(id) }
+  claim @serves(old request)
+  claim @waiters.size == old @waiters.size + Int(not result)
+  claim every at, waiter in old @waiters { is_same_request(@waiters[at], waiter) }
+  claim every waiter in @waiters { waiter.id <= (old request).id }
+
   if not @ledger.fits(request.bundle) or request.bundle.any((resource, _) => @saved.has(resource)) {
     save_if_due(edit @saved, request)
     @waiters.push(request)
@@ -121,9 +175,30 @@ fn Line.take_waiters(edit self) -> List<Waiter> {
 // Has the waiters arrive again in order, with the passes that they've had so far. Once is enough,
 // since granting a request never helps an earlier one.
 fn Line.readmit(edit self, take waiters: List<Waiter>) -> List<Int> {
+  proved require is_in_order(waiters) and every waiter in waiters { @may_admit(waiter) }
+  claim grants_within_capacity(old @ledger, @ledger) and keeps_grants(old @ledger, @ledger, none)
+  claim only_grants(old @ledger, @ledger)
+  claim every waiter in old waiters { @serves(waiter) }
+  claim every id: Int {
+    if @knows(id) {
+      (old self).knows(id) or any waiter in old waiters { waiter.id == id }
+    }
+  }
+
   var granted = List<Int>()
   @waiters.reserve(waiters.size)
-  for waiter in take waiters {
+  for at, waiter in take waiters {
+    invariant every i in at..(old waiters).size { @may_admit((old waiters)[i]) }
+    invariant every i in 0..at { @serves((old waiters)[i]) }
+    invariant grants_within_capacity(old @ledger, @ledger)
+      and keeps_grants(old @ledger, @ledger, none)
+    invariant only_grants(old @ledger, @ledger)
+    invariant every id: Int {
+      if @knows(id) {
+        (old self).knows(id) or any earlier in old waiters { earlier.id == id }
+      }
+    }
+
     id = waiter.id
     if @admit(waiter) { granted.push(id) }
   }

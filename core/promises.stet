@@ -1,0 +1,56 @@
+// The terms in which the line's claims are written.
+
+part of line
+
+// Whatever was granted between the two ledgers left each of its resources within its capacity.
+spec fn grants_within_capacity(before: Ledger, after: Ledger) -> Bool {
+  every id, holder in after.grants {
+    before.grants.has(id)
+      or every resource, _ in holder.bundle { after.held(resource) <= after.capacity(resource) }
+  }
+}
+
+// Every grant is exactly as it was, unless it's the caller's own.
+spec fn keeps_grants(before: Ledger, after: Ledger, own_id: Int?) -> Bool {
+  every id, holder in before.grants {
+    own_id == id or identical(after.grants.get(id), some(holder))
+  }
+}
+
+// No capacity has changed, and only what fits has been added to what's held.
+spec fn only_grants(before: Ledger, after: Ledger) -> Bool {
+  every resource: Text {
+    after.capacity(resource) == before.capacity(resource)
+      and (after.held(resource) == before.held(resource)
+        or before.held(resource) < after.held(resource) <= after.capacity(resource))
+  }
+}
+
+// The request has its whole bundle, or is still waiting for it on the same terms.
+spec fn Line.serves(self, request: Waiter) -> Bool {
+  if @ledger.grants.get(request.id) is some(holder) {
+    identical(holder.bundle, request.bundle)
+  } else {
+    any waiter in @waiters { is_same_request(waiter, request) }
+  }
+}
+
+spec fn is_same_request(a: Waiter, b: Waiter) -> Bool {
+  a.id == b.id and identical(a.bundle, b.bundle) and a.allowance == b.allowance
+}
+
+spec fn Line.knows(self, id: Int) -> Bool {
+  @ledger.grants.has(id) or any waiter in @waiters { waiter.id == id }
+}
+
+spec fn is_in_order(waiters: [Waiter]) -> Bool {
+  every later in 0..waiters.size {
+    every earlier in 0..later { waiters[earlier].id < waiters[later].id }
+  }
+}
+
+spec fn Line.may_admit(self, request: Waiter) -> Bool {
+  request.id < @next_id
+    and not @ledger.grants.has(request.id)
+    and every waiter in @waiters { waiter.id < request.id }
+}
