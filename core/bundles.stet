@@ -23,7 +23,15 @@ pub fn of(amounts: [(Text, Int)]) -> Bundle fails Problem {
 
 pub fn amount_of(bundle: Bundle, resource: Str) -> Count { bundle.get(resource) else 0 }
 
-pub fn compete(a: Bundle, b: Bundle) -> Bool { a.any((resource, _) => b.has(resource)) }
+pub fn compete(a: Bundle, b: Bundle) -> Bool {
+  claim result == overlap(a, b)
+
+  a.any((resource, _) => b.has(resource))
+}
+
+pub spec fn overlap(a: Bundle, b: Bundle) -> Bool {
+  any resource, _ in a { b.has(resource) }
+}
 
 pub fn subtract(edit bundle: Bundle, part: Bundle) {
   claim every resource: Text {

@@ -12,7 +12,16 @@ pub data Holder { name: Text, bundle: Bundle }
 pub type Ledger {
   pub readonly resources: Map<Text, Usage> = Map(),
   pub readonly grants: Map<Int, Holder> = Map(),
+  pub readonly history: ProofOnly<List<(Int, Bundle)>> = proof_only([]),  // Every grant ever made.
 }
+  claim every id, holder in @grants {
+    any past in @history {
+      past.0 == id and every resource: Text {
+        amount_of(holder.bundle, resource) <= amount_of(past.1, resource)
+      }
+    }
+  }
+
   // The running totals are right, so no unit is lost or returned twice.
   claim every resource: Text {
     held_in(@resources, resource)
@@ -40,7 +49,7 @@ pub fn Ledger.fits(self, bundle: Bundle) -> Bool {
 
 // Adds the resource if it's new.
 pub fn Ledger.set_capacity(edit self, resource: Str, capacity: Count) {
-  claim identical(@grants, old @grants)
+  claim identical(@grants, old @grants) and identical(@history, old @history)
   claim every other: Text {
     @capacity(other) == (if other == resource { capacity } else { (old self).capacity(other) })
       and @held(other) == (old self).held(other)
@@ -52,6 +61,7 @@ pub fn Ledger.set_capacity(edit self, resource: Str, capacity: Count) {
 pub fn Ledger.grant(edit self, id: Int, take holder: Holder) {
   proved require @fits(holder.bundle) and not @grants.has(id)
   claim identical(@grants.get(id), some(old holder))
+  claim identical(@history, old @history + [(id, (old holder).bundle)])
   claim every other: Int {
     other == id or identical(@grants.get(other), (old @grants).get(other))
   }
@@ -62,6 +72,7 @@ pub fn Ledger.grant(edit self, id: Int, take holder: Holder) {
   }
 
   for resource, amount in holder.bundle { usage_of(edit @resources, resource).held += amount }
+  @history = proof_only(@history + [(id, holder.bundle)])
   @grants[id] = holder
 }
 
@@ -69,7 +80,7 @@ pub fn Ledger.grant(edit self, id: Int, take holder: Holder) {
 pub fn Ledger.give_back(edit self, id: Int, part: Bundle) fails Problem {
   claim fails == any resource, amount in part { amount > (old self).held_by(id, resource) }
   claim if fails { identical(self, old self) }
-  claim @grants.has(id) == (old @grants).has(id)
+  claim @grants.has(id) == (old @grants).has(id) and identical(@history, old @history)
   claim every other: Int {
     other == id or identical(@grants.get(other), (old @grants).get(other))
   }
@@ -97,7 +108,7 @@ pub fn Ledger.held_by(self, id: Int, resource: Str) -> Count {
 
 // Returns all that's left of a grant. It does nothing if there's no such grant.
 pub fn Ledger.release(edit self, id: Int) {
-  claim not @grants.has(id)
+  claim not @grants.has(id) and identical(@history, old @history)
   claim every other: Int {
     other == id or identical(@grants.get(other), (old @grants).get(other))
   }

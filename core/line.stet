@@ -21,6 +21,13 @@ pub type Line {
   claim every waiter in @waiters { waiter.id < @next_id and not @ledger.grants.has(waiter.id) }
   claim every id, _ in @ledger.grants { id < @next_id }
   claim is_in_order(@waiters)
+
+  // No waiter has been passed more often than it allows.
+  claim every waiter in @waiters { times_passed(@ledger, waiter) <= waiter.allowance }
+  claim every waiter in @waiters { waiter.passes == times_passed(@ledger, waiter) }
+  claim every past in @ledger.history { past.0 < @next_id }
+  claim every resource: Text { @saved.has(resource) == is_saved(@waiters, resource) }
+
   claim every pub method { grants_within_capacity(old @ledger, @ledger) }
   claim every pub method except [give_back, leave] { keeps_grants(old @ledger, @ledger, none) }
 
@@ -136,6 +143,14 @@ pub fn Line.leave(edit self, id: Int) -> List<Int> {
 fn Line.admit(edit self, take request: Waiter) -> Bool {
   proved require @may_admit(request)
   claim @next_id == old @next_id
+  claim identical(
+    @ledger.history,
+    if result {
+      old @ledger.history + [((old request).id, (old request).bundle)]
+    } else {
+      old @ledger.history
+    },
+  )
   claim grants_within_capacity(old @ledger, @ledger) and keeps_grants(old @ledger, @ledger, none)
   claim only_grants(old @ledger, @ledger)
   claim every id, _ in @ledger.grants { id == (old request).id or (old @ledger).grants.has(id) }
@@ -163,6 +178,10 @@ fn Line.admit(edit self, take request: Waiter) -> Bool {
 }
 
 fn save_if_due(edit saved: Set<Text>, waiter: Waiter) {
+  claim every resource: Text {
+    saved.has(resource) == ((old saved).has(resource) or waiter.saves(resource))
+  }
+
   if waiter.can_be_passed() { return }
   for resource, _ in waiter.bundle { saved.add(resource) }
 }

@@ -108,5 +108,8 @@ test "a bad capacity changes nothing" {
   before = copy line
   expect line.set_capacity("cpu", -1) fails :negative_amount("cpu")
   expect line.set_capacity("gpu", 1) fails :unknown_resource("gpu")
-  expect line == before
+  expect line.waiters == before.waiters and line.saved == before.saved
+  expect line.next_id == before.next_id
+  expect line.ledger.resources == before.ledger.resources
+    and line.ledger.grants == before.ledger.grants
 }

@@ -51,6 +51,21 @@ spec fn is_in_order(waiters: [Waiter]) -> Bool {
 
 spec fn Line.may_admit(self, request: Waiter) -> Bool {
   request.id < @next_id
+    and request.passes == times_passed(@ledger, request)
+    and request.passes <= request.allowance
     and not @ledger.grants.has(request.id)
     and every waiter in @waiters { waiter.id < request.id }
+}
+
+// This counts the grants themselves, and doesn't rely on the waiter's own counter.
+spec fn times_passed(ledger: Ledger, waiter: Waiter) -> Int {
+  ledger.history.count(past => past.0 > waiter.id and bundles.overlap(past.1, waiter.bundle))
+}
+
+spec fn Waiter.saves(self, resource: Str) -> Bool {
+  @passes >= @allowance and @bundle.has(resource)
+}
+
+spec fn is_saved(waiters: [Waiter], resource: Str) -> Bool {
+  any waiter in waiters { waiter.saves(resource) }
 }
