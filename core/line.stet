@@ -28,6 +28,14 @@ pub type Line {
   claim every past in @ledger.history { past.0 < @next_id }
   claim every resource: Text { @saved.has(resource) == is_saved(@waiters, resource) }
 
+  // Nobody waits without a reason, or for a bundle that could never be granted.
+  claim every at, waiter in @waiters {
+    lacks_room(@ledger, waiter.bundle) or any earlier in 0..at {
+      any resource, _ in waiter.bundle { @waiters[earlier].saves(resource) }
+    }
+  }
+  claim every waiter in @waiters { is_possible(@ledger, waiter.bundle) }
+
   claim every pub method { grants_within_capacity(old @ledger, @ledger) }
   claim every pub method except [give_back, leave] { keeps_grants(old @ledger, @ledger, none) }
 
@@ -51,6 +59,7 @@ pub fn Line.add_resource(edit self, resource: Str, capacity: Int) fails Problem 
 // Refuses the waiters that want more than the new capacity. If they stayed, they would hold up
 // others for a bundle that can't be granted.
 pub fn Line.set_capacity(edit self, resource: Str, capacity: Int) -> Resized fails Problem {
+  claim if succeeds { lists_new_grants(result.granted, old @ledger, @ledger) }
   claim fails == (capacity < 0 or not (old @ledger).resources.has(resource))
   claim if fails { identical(self, old self) } else { @ledger.capacity(resource) == capacity }
   claim if succeeds {
@@ -66,7 +75,7 @@ pub fn Line.set_capacity(edit self, resource: Str, capacity: Int) -> Resized fai
   if not @ledger.resources.has(resource) { fail Problem.unknown_resource(resource) }
   if capacity < 0 { fail Problem.negative_amount(resource) }
 
-  var waiters = @take_waiters()
+  var waiters = take_waiters(edit @waiters, edit @saved)
   refused = waiters.filter(waiter => waiter.exceeds(resource, capacity)).map(waiter => waiter.id)
   waiters.retain(waiter => not waiter.exceeds(resource, capacity))
   @ledger.set_capacity(resource, capacity)
@@ -96,6 +105,7 @@ pub fn Line.ask(edit self, name: Str, take bundle: Bundle, allowance: Count) -> 
 
 // Returns part of a grant. The result has the ids of the waiters that were granted because of it.
 pub fn Line.give_back(edit self, id: Int, part: Bundle) -> List<Int> fails Problem {
+  claim if succeeds { lists_new_grants(result, old @ledger, @ledger) }
   claim fails == any resource, amount in part { amount > (old @ledger).held_by(id, resource) }
   claim if fails { identical(self, old self) }
   claim keeps_grants(old @ledger, @ledger, id)
@@ -109,19 +119,20 @@ pub fn Line.give_back(edit self, id: Int, part: Bundle) -> List<Int> fails Probl
   claim every waiter in old @waiters { @serves(waiter) }
 
   @ledger.give_back(id, part)
-  @readmit(@take_waiters())
+  @readmit(take_waiters(edit @waiters, edit @saved))
 }
 
 // Ends a request, whether it was waiting or granted, and does nothing if it has already ended. The
 // result has the ids of the waiters that were granted because of it.
 pub fn Line.leave(edit self, id: Int) -> List<Int> {
+  claim lists_new_grants(result, old @ledger, @ledger)
   claim not @ledger.grants.has(id) and every waiter in @waiters { waiter.id != id }
   claim keeps_grants(old @ledger, @ledger, id)
   claim every waiter in old @waiters { waiter.id == id or @serves(waiter) }
 
   if @ledger.grants.has(id) {
     @ledger.release(id)
-    return @readmit(@take_waiters())
+    return @readmit(take_waiters(edit @waiters, edit @saved))
   }
 
   position = @waiters.find_where(waiter => waiter.id == id) else return []
@@ -133,7 +144,7 @@ pub fn Line.leave(edit self, id: Int) -> List<Int> {
     return []
   }
 
-  var waiters = @take_waiters()
+  var waiters = take_waiters(edit @waiters, edit @saved)
   _ = waiters.remove(position)
   @readmit(waiters)
 }
@@ -154,7 +165,7 @@ fn Line.admit(edit self, take request: Waiter) -> Bool {
   claim grants_within_capacity(old @ledger, @ledger) and keeps_grants(old @ledger, @ledger, none)
   claim only_grants(old @ledger, @ledger)
   claim every id, _ in @ledger.grants { id == (old request).id or (old @ledger).grants.has(id) }
-  claim @serves(old request)
+  claim @serves(old request) and result == @ledger.grants.has((old request).id)
   claim @waiters.size == old @waiters.size + Int(not result)
   claim every at, waiter in old @waiters { is_same_request(@waiters[at], waiter) }
   claim every waiter in @waiters { waiter.id <= (old request).id }
@@ -186,9 +197,9 @@ fn save_if_due(edit saved: Set<Text>, waiter: Waiter) {
   for resource, _ in waiter.bundle { saved.add(resource) }
 }
 
-fn Line.take_waiters(edit self) -> List<Waiter> {
-  @saved.clear()
-  replace(edit @waiters, [])
+fn take_waiters(edit waiters: List<Waiter>, edit saved: Set<Text>) -> List<Waiter> {
+  saved.clear()
+  replace(edit waiters, [])
 }
 
 // Has the waiters arrive again in order, with the passes that they've had so far. Once is enough,
@@ -198,6 +209,7 @@ fn Line.readmit(edit self, take waiters: List<Waiter>) -> List<Int> {
   claim grants_within_capacity(old @ledger, @ledger) and keeps_grants(old @ledger, @ledger, none)
   claim only_grants(old @ledger, @ledger)
   claim every waiter in old waiters { @serves(waiter) }
+  claim lists_new_grants(result, old @ledger, @ledger)
   claim every id: Int {
     if @knows(id) {
       (old self).knows(id) or any waiter in old waiters { waiter.id == id }
@@ -212,6 +224,7 @@ fn Line.readmit(edit self, take waiters: List<Waiter>) -> List<Int> {
     invariant grants_within_capacity(old @ledger, @ledger)
       and keeps_grants(old @ledger, @ledger, none)
     invariant only_grants(old @ledger, @ledger)
+    invariant lists_new_grants(granted, old @ledger, @ledger)
     invariant every id: Int {
       if @knows(id) {
         (old self).knows(id) or any earlier in old waiters { earlier.id == id }

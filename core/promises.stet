@@ -51,6 +51,7 @@ spec fn is_in_order(waiters: [Waiter]) -> Bool {
 
 spec fn Line.may_admit(self, request: Waiter) -> Bool {
   request.id < @next_id
+    and is_possible(@ledger, request.bundle)
     and request.passes == times_passed(@ledger, request)
     and request.passes <= request.allowance
     and not @ledger.grants.has(request.id)
@@ -68,4 +69,25 @@ spec fn Waiter.saves(self, resource: Str) -> Bool {
 
 spec fn is_saved(waiters: [Waiter], resource: Str) -> Bool {
   any waiter in waiters { waiter.saves(resource) }
+}
+
+spec fn lacks_room(ledger: Ledger, bundle: Bundle) -> Bool {
+  any resource, amount in bundle { ledger.held(resource) + amount > ledger.capacity(resource) }
+}
+
+spec fn is_possible(ledger: Ledger, bundle: Bundle) -> Bool {
+  every resource, amount in bundle { amount <= ledger.capacity(resource) }
+}
+
+spec fn lists_new_grants(ids: [Int], before: Ledger, after: Ledger) -> Bool {
+  every id: Int {
+    ids.has(id) == (after.grants.has(id) and not before.grants.has(id))
+  }
+}
+
+// The line can't be stuck: if anyone is waiting, then someone holds what the first of them needs.
+pub proof fn waits_only_for_holders(line: Line) {
+  claim if line.waiters.first() is some(first) {
+    any resource, _ in first.bundle { line.ledger.held(resource) > 0 }
+  }
 }
