@@ -10,6 +10,9 @@
 
 pub module
 
+// A panic while the pool's lock is held would end the whole program.
+must only panic explicitly
+
 import tasks
 import ./core/blockers
 import ./core/bundles

@@ -34,6 +34,7 @@ pub spec fn overlap(a: Bundle, b: Bundle) -> Bool {
 }
 
 pub fn subtract(edit bundle: Bundle, part: Bundle) {
+  proved require every resource, amount in part { amount <= amount_of(bundle, resource) }
   claim every resource: Text {
     amount_of(bundle, resource) == amount_of(old bundle, resource) - amount_of(part, resource)
   }

@@ -71,7 +71,7 @@ pub fn Ledger.grant(edit self, id: Int, take holder: Holder) {
       and @held(resource) == (old self).held(resource) + amount_of((old holder).bundle, resource)
   }
 
-  for resource, amount in holder.bundle { usage_of(edit @resources, resource).held += amount }
+  for resource, amount in holder.bundle { @resources[resource].held += amount }
   @history = proof_only(@history + [(id, holder.bundle)])
   @grants[id] = holder
 }
@@ -123,14 +123,11 @@ pub fn Ledger.release(edit self, id: Int) {
 }
 
 fn free(edit resources: Map<Text, Usage>, bundle: Bundle) {
+  proved require every resource, amount in bundle { amount <= held_in(resources, resource) }
   claim every resource: Text {
     held_in(resources, resource) == held_in(old resources, resource) - amount_of(bundle, resource)
       and resources.get(resource)?.capacity == (old resources).get(resource)?.capacity
   }
 
-  for resource, amount in bundle { usage_of(edit resources, resource).held -= amount }
-}
-
-fn usage_of(resources: Map<Text, Usage>, resource: Str) -> edit Usage {
-  resources.get(resource) else panic("only resources that exist are granted")
+  for resource, amount in bundle { resources[resource].held -= amount }
 }
