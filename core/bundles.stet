@@ -21,7 +21,11 @@ pub fn of(amounts: [(Text, Int)]) -> Bundle fails Problem {
   bundle
 }
 
-pub fn amount_of(bundle: Bundle, resource: Str) -> Count { bundle.get(resource) else 0 }
+pub fn amount_of(bundle: Bundle, resource: Str) -> Count {
+  claim result == if bundle.has(resource) { bundle[resource] } else { 0 }
+
+  bundle.get(resource) else 0
+}
 
 pub fn compete(a: Bundle, b: Bundle) -> Bool {
   claim result == overlap(a, b)

@@ -35,9 +35,17 @@ spec fn held_in(resources: Map<Text, Usage>, resource: Str) -> Int {
 pub fn Ledger.new() -> Ledger { Ledger {} }
 
 // A resource that doesn't exist has no capacity.
-pub fn Ledger.capacity(self, resource: Str) -> Count { @resources.get(resource)?.capacity else 0 }
+pub fn Ledger.capacity(self, resource: Str) -> Count {
+  claim result == if @resources.has(resource) { @resources[resource].capacity } else { 0 }
 
-pub fn Ledger.held(self, resource: Str) -> Count { @resources.get(resource)?.held else 0 }
+  @resources.get(resource)?.capacity else 0
+}
+
+pub fn Ledger.held(self, resource: Str) -> Count {
+  claim result == held_in(@resources, resource)
+
+  @resources.get(resource)?.held else 0
+}
 
 pub fn Ledger.has_room(self, resource: Str, amount: Int) -> Bool {
   amount <= @capacity(resource) - @held(resource)

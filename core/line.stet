@@ -37,6 +37,9 @@ pub type Line {
   claim every waiter in @waiters { is_possible(@ledger, waiter.bundle) }
 
   claim every pub method { grants_within_capacity(old @ledger, @ledger) }
+  claim every pub method except [add_resource, set_capacity] {
+    keeps_capacities(old @ledger, @ledger, none)
+  }
   claim every pub method except [give_back, leave] { keeps_grants(old @ledger, @ledger, none) }
 
 // The ids of the waiters whose waits were ended by a change of capacity.
@@ -51,6 +54,10 @@ fn Waiter.exceeds(self, resource: Str, capacity: Count) -> Bool {
 pub fn Line.new() -> Line { Line {} }
 
 pub fn Line.add_resource(edit self, resource: Str, capacity: Int) fails Problem {
+  claim fails == (capacity < 0 or (old @ledger).resources.has(resource))
+  claim if fails { identical(self, old self) } else { @ledger.capacity(resource) == capacity }
+  claim keeps_capacities(old @ledger, @ledger, resource) and identical(@waiters, old @waiters)
+
   if @ledger.resources.has(resource) { fail Problem.duplicate_resource(resource) }
   if capacity < 0 { fail Problem.negative_amount(resource) }
   @ledger.set_capacity(resource, capacity)
@@ -59,6 +66,11 @@ pub fn Line.add_resource(edit self, resource: Str, capacity: Int) fails Problem 
 // Refuses the waiters that want more than the new capacity. If they stayed, they would hold up
 // others for a bundle that can't be granted.
 pub fn Line.set_capacity(edit self, resource: Str, capacity: Int) -> Resized fails Problem {
+  claim keeps_capacities(old @ledger, @ledger, resource)
+  claim if succeeds {
+    every id in result.refused { not @knows(id) }
+  }
+
   claim if succeeds { lists_new_grants(result.granted, old @ledger, @ledger) }
   claim fails == (capacity < 0 or not (old @ledger).resources.has(resource))
   claim if fails { identical(self, old self) } else { @ledger.capacity(resource) == capacity }

@@ -17,6 +17,12 @@ spec fn keeps_grants(before: Ledger, after: Ledger, own_id: Int?) -> Bool {
   }
 }
 
+spec fn keeps_capacities(before: Ledger, after: Ledger, resized: Str?) -> Bool {
+  every resource: Text {
+    resized == resource or after.capacity(resource) == before.capacity(resource)
+  }
+}
+
 // No capacity has changed, and only what fits has been added to what's held.
 spec fn only_grants(before: Ledger, after: Ledger) -> Bool {
   every resource: Text {
