@@ -1,2 +1,73 @@
 # permits
-A waiting list for bundles of counted resources, where small requests may pass a large one only a limited number of times.
+A waiting list for bundles of counted resources, such as three connections and two units of memory. A bundle is granted all at once. Later requests that fit may go ahead of one that's waiting, until its *allowance* runs out. From then on, the resources that it wants are saved for it.
+
+## Using it
+Run `stet add PATH/TO/THIS/FOLDER you/permits` in your project, and write `may use tasks`, indented, below its line in package.stet.
+
+```stet
+import you/permits { Permits, Pool, Request }
+
+fn main() {
+  // All the tasks and cores in this block share the pool.
+  with Permits = Pool([("connections", 4), ("memory", 8)]) {
+    // While this waits, at most 5 later requests for connections or memory are granted.
+    request = Request { name: "report", bundle: [("connections", 3), ("memory", 2)], allowance: 5 }
+    grant = permits.acquire(request, 10s)
+
+    grant.give_back([("connections", 3)])
+    Console.print("still holding {grant.held("memory")} memory")
+    grant.release()
+  }
+}
+```
+
+To see who is in the way while you wait, take a ticket:
+
+```stet
+ticket = permits.ask(request)
+if not ticket.wait(1s) {
+  for blocker in ticket.blockers() { Console.print("{blocker}") }  // backup holds 2 connections
+}
+
+grant = ticket.collect(9s)
+```
+
+demo/main.stet is a whole program, which `stet run demo/main.stet` runs.
+
+| Call | What it does |
+|-|-|
+| `permits.acquire(request, timeout)` | Waits for the bundle, and returns a Grant. With `0s`, it only takes what it can have now |
+| `permits.ask(request)` | Joins the line without waiting, and returns a Ticket |
+| `ticket.wait(time)` | Says whether the bundle was granted in that time, and keeps the place in line |
+| `ticket.collect(timeout)` | Returns the Grant, or leaves the line and fails |
+| `ticket.blockers()` | Lists the requests that hold what this one lacks (`:holds`), and the earlier ones that it may not pass (`:goes_first`), with their names, ids and amounts |
+| `ticket.id()`, `grant.id()` | The id by which a blocker refers to the request |
+| `grant.give_back(part)`, `grant.release()` | Return part of the bundle, or all that's left |
+| `grant.held(resource)` | How much the grant still holds |
+| `Permits.set_capacity(resource, n)` | Grows or shrinks a resource. Grants are kept, and waiters that want more than `n` fail with `:too_large` |
+| `Permits.add_resource(resource, n)` | Adds a resource to the pool |
+| `Permits.usage(resource)` | Returns its `capacity` and how much is `held`, which is more for a while after a shrink |
+
+Calls fail with a `permits.Problem`: `:timed_out`, `:canceled`, or one of `:too_large`, `:unknown_resource`, `:duplicate_resource`, `:negative_amount` and `:not_held`, which name the resource.
+
+- **Dropping a grant or a ticket releases it,** and so does a panic in the work that owns it. So keep it in a variable, since `_ = permits.acquire(…)` gives it straight back.
+- **Two requests compete if they want any of the same resource.** Others never delay each other, so one pool can serve a whole program. An allowance of 0 means that no later competitor goes first.
+- **Ask for all that you need in one bundle.** If you ask again while you hold a grant, you may be put behind a request that's waiting for that grant, until one of you times out.
+- **A release takes time in proportion to the length of the line,** and so does the timeout of a request that can't be passed. On our machine, acquiring and releasing takes 0.3 µs with no line. Serving a line of 10,000 takes 2 s in all, and one of 50,000 takes a minute.
+
+## What's proved
+These are proved of the line (core/line.stet), which makes every decision, for any sequence of calls:
+- A new grant never leaves more of any of its resources held than the capacity, and what counts as held is exactly the sum of the grants.
+- A waiter holds nothing. It stays in line until it gets its whole bundle, leaves, or is refused by a shrink below what it wants.
+- No waiter is passed by later, competing requests more often than its allowance.
+- A grant changes only when its own holder gives some back or releases it. A change of capacity never alters one.
+- A request waits only if some of its bundle isn't free, or is saved for an earlier waiter whose allowance has run out. The first in line is always waiting for something that's held.
+- Giving back more than a grant holds is refused, and changes nothing.
+
+No sum or lookup in the package can panic either, apart from overflowing a 64-bit count.
+
+## What's only tested
+- Turning a caller's list into a bundle, and the list of blockers. The blockers, and the order of grants, are compared with a slow model.
+- Everything about tasks (permits.stet): waking, timeouts, cancels, and releasing on a drop or a panic. Simulations race callers on several cores.
+
+Two things are checked at run time, by a panic: that a ticket or a grant is used under the pool that issued it, and that the pool decides each waiter only once.
