@@ -149,8 +149,8 @@ pub fn Line.leave(edit self, id: Int) -> List<Int> {
 
   position = @waiters.find_where(waiter => waiter.id == id) else return []
 
-  // A waiter that can be passed holds nobody up. Skipping the others keeps a flood of timeouts
-  // cheap.
+  // A waiter that can be passed holds nobody up, so there's no need to look at the rest of the
+  // line. That keeps a flood of timeouts cheap.
   if @waiters[position].can_be_passed() {
     _ = @waiters.remove(position)
     return []
