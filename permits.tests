@@ -1,3 +1,4 @@
+import runtime
 import sim
 
 fn cpus(name: Str, amount: Int, allowance: Size = 0) -> Request {
@@ -182,14 +183,54 @@ test "the pool remembers nothing of requests that have ended" {
   expect pool.line.waiters.is_empty() and pool.line.ledger.grants.is_empty()
 }
 
-test "a grant can't be used under another pool" with Permits = Pool([("cpu", 1)]) {
+const wrong_pool = "a ticket or a grant was used under another pool"
+
+type Use = give_back | held | wait | blockers
+
+// The two pools use the same ids, so a call that got through would reach a stranger's request.
+test "a grant or a ticket can't be used under another pool" with Permits = Pool([("cpu", 1)]) {
   sim.allow_panics(1)
-  outer = acquire(cpus("ann", 1), 0s)
+  use = each(Use.all)
+  grant = acquire(cpus("ann", 1), 0s)
+  ticket = ask(cpus("bo", 1))
   with Permits = Pool([("cpu", 1)]) {
-    inner = acquire(cpus("bo", 1), 0s)
-    expect tasks.isolated(() => outer.give_back([("cpu", 1)])) fails tasks.StopReport { .. }
-    expect inner.id() == outer.id() and inner.held("cpu") == 1
+    holder = acquire(cpus("cy", 1), 0s)
+    waiter = ask(cpus("di", 1))
+    expect holder.id() == grant.id() and waiter.id() == ticket.id()
+    expect tasks.isolated(() => match use {
+      :give_back => grant.give_back([("cpu", 1)])
+      :held => { _ = grant.held("cpu") }
+      :wait => { _ = ticket.wait(0s) }
+      :blockers => { _ = ticket.blockers() }
+    }) fails tasks.StopReport { .. }
+
+    expect runtime.last_stop() is some(stop) and stop.message == wrong_pool
+    expect holder.held("cpu") == 1
   }
 
-  expect outer.held("cpu") == 1
+  expect grant.held("cpu") == 1
+}
+
+type Ending = drop_grant | release | drop_ticket | collect
+
+test "a grant or a ticket that ends under another pool leaves a stranger's grant alone"
+    with Permits = Pool([("cpu", 1)]) {
+  ending = each(Ending.all)
+  sim.allow_panics(2)  // One stops the work, and the cleanup panics too when it's run after that.
+  stranger = acquire(cpus("bo", 1), 0s)
+
+  // Isolated work can't be given a grant to own, so it makes one from the other pool's key.
+  var other = Pool([("cpu", 1)])
+  key = other.ask(cpus("ann", 1))
+  expect key.id == stranger.id()
+  expect tasks.isolated(() => match ending {
+    :drop_grant => { _grant = Grant { entry: Entry { key } } }
+    :release => Grant { entry: Entry { key } }.release()
+    :drop_ticket => { _ticket = Ticket { entry: Entry { key } } }
+    :collect => { _ = Ticket { entry: Entry { key } }.collect(0s) }
+  }) fails tasks.StopReport { .. }
+
+  expect runtime.last_stop() is some(stop) and stop.message == wrong_pool
+  _ = tasks.sleep(1s)  // A stopped call's cleanups run in another task.
+  expect stranger.held("cpu") == 1 and not is_free(1)
 }
