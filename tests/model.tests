@@ -1,27 +1,40 @@
-// Compares the line with a slow model that's written from the specification. The model keeps no
-// totals or counters: it works everything out from one list of requests.
+// A slow model that's written from the specification, and the steps that tests take in it. It keeps
+// no totals or counters: it works everything out from one list of requests.
 
+import permits { Blocker, Problem }
 import random
-import ../core/blockers { Reason }
-import ../core/bundles
-import ../core/line { Line }
 
-const names: List<Text> = ["a", "b", "c"]
+pub const names: List<Text> = ["a", "b", "c"]
 
 type Small = Int where 0 <= it <= 3
+type Allowance = Int where 0 <= it <= 5
 type Resource = Int where 0 <= it < 3
 type Capacity = Int where 0 <= it <= 6
-type Amounts = [Small; 3]
+pub type Amounts = [Small; 3]
 
-// A u8 picks one of the requests that are waiting or granted.
-type Step = ask(Amounts, Small) | give_back(u8, Amounts) | leave(u8) | resize(Resource, Capacity)
-type Steps = List<Step> where it.size <= 64
+// A u8 picks one of the requests that haven't ended.
+pub type Step =
+  | ask(Amounts, Allowance)
+  | give_back(u8, Amounts)
+  | leave(u8)
+  | resize(Resource, Capacity)
 
-type State = waiting | granted
-data Request { id: Int, amounts: Amounts, allowance: Int, state: State, passers: List<Int> = [] }
-data Model { capacities: [Int; 3], requests: List<Request> = [] }
+pub type Steps = List<Step> where it.size <= 64
 
-fn Model.free(self, resource: Int) -> Int {
+pub type State = waiting | granted
+
+pub data Request {
+  id: Int,
+  name: Text,
+  amounts: Amounts,
+  allowance: Int,
+  state: State = :waiting,
+  passers: List<Int> = [],
+}
+
+pub data Model { capacities: [Int; 3], requests: List<Request> = [] }
+
+pub fn Model.free(self, resource: Int) -> Int {
   holders = @requests.filter(request => request.state == :granted)
   @capacities[resource] - holders.sum(holder => holder.amounts[resource])
 }
@@ -30,8 +43,9 @@ fn Model.lacks(self, request: Request, resource: Int) -> Bool {
   request.amounts[resource] > 0 and request.amounts[resource] > @free(resource)
 }
 
-fn Model.is_too_large(self, amounts: Amounts) -> Bool {
-  [0, 1, 2].any(resource => amounts[resource] > @capacities[resource])
+// Says why these amounts could never be granted, or returns none if they could.
+pub fn Model.refusal(self, amounts: Amounts) -> Problem? {
+  :too_large(names[try [0, 1, 2].find_where(at => amounts[at] > @capacities[at])])
 }
 
 fn would_pass(later: Request, earlier: Request) -> Bool {
@@ -40,13 +54,24 @@ fn would_pass(later: Request, earlier: Request) -> Bool {
     and [0, 1, 2].any(resource => later.amounts[resource] > 0 and earlier.amounts[resource] > 0)
 }
 
-fn Model.blockers(self, request: Request) -> List<(Int, Reason)> {
-  var found = List<(Int, Reason)>()
+fn Request.amounts_of(self, resources: [Int]) -> List<(Text, Int)> {
+  resources.filter(at => @amounts[at] > 0).map(at => (copy names[at], Int(@amounts[at])))
+}
+
+pub fn Model.blockers(self, request: Request) -> List<Blocker> {
+  if request.state == :granted { return [] }
+  wanted = [0, 1, 2].filter(resource => request.amounts[resource] > 0)
+  lacking = wanted.filter(resource => @lacks(request, resource))
+
+  var found = List<Blocker>()
   for other in @requests {
-    has_some = [0, 1, 2].any(resource => @lacks(request, resource) and other.amounts[resource] > 0)
-    if other.state == :granted and has_some { found.push((other.id, :holds)) }
+    Request { id, name, .. } = other
+    if other.state == :granted and not other.amounts_of(lacking).is_empty() {
+      found.push(Blocker { id, name, reason: :holds, amounts: other.amounts_of(lacking) })
+    }
+
     if would_pass(request, other) and other.passers.size == other.allowance {
-      found.push((other.id, :goes_first))
+      found.push(Blocker { id, name, reason: :goes_first, amounts: other.amounts_of(wanted) })
     }
   }
 
@@ -54,7 +79,7 @@ fn Model.blockers(self, request: Request) -> List<(Int, Reason)> {
 }
 
 // Grants the oldest request that nobody blocks, until there's none. Returns their ids.
-fn Model.settle(edit self) -> List<Int> {
+pub fn Model.settle(edit self) -> List<Int> {
   var granted = List<Int>()
   while @requests.find_where(r => r.state == :waiting and @blockers(r).is_empty()) is some(at) {
     chosen = copy @requests[at]
@@ -69,78 +94,22 @@ fn Model.settle(edit self) -> List<Int> {
   granted
 }
 
-fn bundle_of(amounts: Amounts) -> bundles.Bundle {
-  bundles.of(names.map(name => (name, Int(amounts[names.find(name) else panic("it's a name")]))))
+// Returns why it was refused, or none if it wasn't.
+pub fn Request.give_back(edit self, part: Amounts) -> Problem? {
+  held = if @state == :granted { @amounts } else { [0, 0, 0] }
+  if [0, 1, 2].find_where(at => part[at] > held[at]) is some(at) { return :not_held(names[at]) }
+  for resource in 0..3 { @amounts[resource] -= part[resource] }
+  none
 }
 
-fn take_step(edit line: Line, edit model: Model, step: Step) {
-  match step {
-    :ask(amounts, allowance) => if model.is_too_large(amounts) {
-      expect line.ask("", bundle_of(amounts), allowance) fails :too_large(_)
-    } else {
-      id = line.ask("", bundle_of(amounts), allowance)
-      model.requests.push(Request { id, amounts, allowance, state: :waiting })
-      expect model.settle() == if line.ledger.grants.has(id) { [id].list() } else { [] }
-    }
-    :give_back(pick, part) => if not model.requests.is_empty() {
-      edit request = model.requests[Int(pick) % model.requests.size]
-      id = request.id
-      held = if request.state == :granted { request.amounts } else { [0, 0, 0] }
-      if [0, 1, 2].any(resource => part[resource] > held[resource]) {
-        expect line.give_back(id, bundle_of(part)) fails :not_held(_)
-        return
-      }
-
-      for resource in 0..3 { request.amounts[resource] -= part[resource] }
-      expect line.give_back(id, bundle_of(part)) == model.settle()
-    }
-    :leave(pick) => if not model.requests.is_empty() {
-      request = model.requests.remove(Int(pick) % model.requests.size)
-      expect line.leave(request.id) == model.settle()
-    }
-    :resize(resource, capacity) => {
-      model.capacities[resource] = capacity
-      refused = model.requests
-        .filter(r => r.state == :waiting and model.is_too_large(r.amounts))
-        .map(r => r.id)
-      model.requests.retain(r => not refused.has(r.id))
-      resized = line.set_capacity(names[resource], capacity)
-      expect resized.refused == refused and resized.granted == model.settle()
-    }
-  }
+// Returns the ids of the waiters that it turned away.
+pub fn Model.resize(edit self, resource: Int, capacity: Int) -> List<Int> {
+  @capacities[resource] = capacity
+  refused =
+    @requests.filter(r => r.state == :waiting and @refusal(r.amounts) is not none).map(r => r.id)
+  @requests.retain(r => not refused.has(r.id))
+  refused
 }
-
-fn compare(steps: [Step]) {
-  var line = Line(), model = Model { capacities: [4, 4, 4] }
-  for name in names { line.add_resource(name, 4) }
-  for step in steps {
-    take_step(edit line, edit model, step)
-    waiting = model.requests.filter(request => request.state == :waiting)
-    expect line.waiters.map(waiter => (waiter.id, Int(waiter.passes)))
-      == waiting.map(request => (request.id, Int(request.passers.size)))
-    expect line.ledger.grants.size == model.requests.size - waiting.size
-    for resource, name in names {
-      expect line.ledger.capacity(name) - line.ledger.held(name) == model.free(resource)
-    }
-
-    for request in model.requests {
-      found = blockers.of(line, request.id).map(blocker => (blocker.id, blocker.reason))
-      if request.state == :granted {
-        expect line.ledger.grants[request.id].bundle == bundle_of(request.amounts)
-        expect found.is_empty()
-      } else {
-        expect found == model.blockers(request) and not found.is_empty()
-        expect request.passers.size <= request.allowance
-      }
-    }
-  }
-
-  // Nobody is stuck: if each holder finishes, every waiter has its turn, and everything is free.
-  while line.ledger.grants.keys().first() is some(id) { _ = line.leave(id) }
-  expect line.waiters.is_empty() and names.all(name => line.ledger.held(name) == 0)
-}
-
-test "the line agrees with the model" (steps: Steps) { compare(steps) }
 
 fn random_amounts(edit rng: random.Rng, limit: Small) -> Amounts {
   var amounts: Amounts = [0, 0, 0]
@@ -152,7 +121,7 @@ fn random_amounts(edit rng: random.Rng, limit: Small) -> Amounts {
 }
 
 // These steps mostly succeed, and come in a mix that keeps several requests waiting.
-test "the line agrees with the model over a long, busy run" (seed: u32) {
+pub fn busy_steps(seed: u32) -> List<Step> {
   var rng = random.new(seed), steps = List<Step>()
   for _ in 0..100 {
     steps.push(match rng.below(12) {
@@ -163,5 +132,5 @@ test "the line agrees with the model over a long, busy run" (seed: u32) {
     })
   }
 
-  compare(steps)
+  steps
 }

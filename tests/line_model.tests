@@ -1,0 +1,76 @@
+// Compares the line with the slow model.
+
+import ./model { Amounts, Model, Request, Step, Steps, busy_steps, names }
+import ../core/blockers
+import ../core/bundles
+import ../core/line { Line }
+
+fn bundle_of(amounts: Amounts) -> bundles.Bundle {
+  bundles.of(names.map(name => (name, Int(amounts[names.find(name) else panic("it's a name")]))))
+}
+
+fn take_step(edit line: Line, edit model: Model, step: Step, name: Str) {
+  match step {
+    :ask(amounts, allowance) => if model.refusal(amounts) is some(refusal) {
+      expect line.ask(name, bundle_of(amounts), allowance) fails problem and problem == refusal
+    } else {
+      id = line.ask(name, bundle_of(amounts), allowance)
+      model.requests.push(Request { id, name, amounts, allowance })
+      expect model.settle() == if line.ledger.grants.has(id) { [id].list() } else { [] }
+    }
+    :give_back(pick, part) => if not model.requests.is_empty() {
+      edit request = model.requests[Int(pick) % model.requests.size]
+      id = request.id
+      if request.give_back(part) is some(refusal) {
+        expect line.give_back(id, bundle_of(part)) fails problem and problem == refusal
+      } else {
+        expect line.give_back(id, bundle_of(part)) == model.settle()
+      }
+    }
+    :leave(pick) => if not model.requests.is_empty() {
+      request = model.requests.remove(Int(pick) % model.requests.size)
+      expect line.leave(request.id) == model.settle()
+    }
+    :resize(resource, capacity) => {
+      refused = model.resize(resource, capacity)
+      resized = line.set_capacity(names[resource], capacity)
+      expect resized.refused == refused and resized.granted == model.settle()
+    }
+  }
+}
+
+fn compare(steps: [Step]) {
+  var line = Line(), model = Model { capacities: [4, 4, 4] }
+  for name in names { line.add_resource(name, 4) }
+  for at, step in steps {
+    take_step(edit line, edit model, step, "caller {at}")
+    waiting = model.requests.filter(request => request.state == :waiting)
+    expect line.waiters.map(waiter => (waiter.id, Int(waiter.passes)))
+      == waiting.map(request => (request.id, Int(request.passers.size)))
+    expect line.ledger.grants.size == model.requests.size - waiting.size
+    for resource, name in names {
+      expect line.ledger.capacity(name) - line.ledger.held(name) == model.free(resource)
+    }
+
+    for request in model.requests {
+      found = blockers.of(line, request.id)
+      if request.state == :granted {
+        expect line.ledger.grants[request.id].bundle == bundle_of(request.amounts)
+        expect found.is_empty()
+      } else {
+        expect found == model.blockers(request) and not found.is_empty()
+        expect request.passers.size <= request.allowance
+      }
+    }
+  }
+
+  // Nobody is stuck: if each holder finishes, every waiter has its turn, and everything is free.
+  while line.ledger.grants.keys().first() is some(id) { _ = line.leave(id) }
+  expect line.waiters.is_empty() and names.all(name => line.ledger.held(name) == 0)
+}
+
+test "the line agrees with the model" (steps: Steps) { compare(steps) }
+
+test "the line agrees with the model over a long, busy run" (seed: u32) {
+  compare(busy_steps(seed))
+}
