@@ -1,0 +1,135 @@
+// Compares the calls that users make with the slow model, through the public interface alone.
+
+import permits { Grant, Permits, Pool, Problem, Ticket, Usage }
+import sim
+import tasks
+import ./model { Amounts, Model, Request, Step, Steps, busy_steps, names }
+
+// What the callers have in hand. A ticket is only collected when some of it is to be given back, so
+// bundles are granted and dropped in both forms.
+type Callers {
+  tickets: List<Ticket> = [],
+  grants: List<Grant> = [],
+  refusals: Map<Int, Problem> = Map(),  // These tickets are kept to the end.
+}
+
+// Writes amounts as a careless caller might, with zeros and with each resource named twice.
+fn listed(amounts: Amounts) -> List<(Text, Int)> {
+  [0, 1, 2].map(at => (copy names[at], Int(min(amounts[at], 1))))
+    + [2, 1, 0].map(at => (copy names[at], Int(max(amounts[at] - 1, 0))))
+}
+
+// Returns whether the ticket was granted or refused in that time.
+fn is_decided(ticket: Ticket, time: Duration) -> Bool {
+  ticket.wait(time) catch :too_large(_) { true }
+}
+
+// Has a task wait on each undecided ticket while `change` is made. Just those in `decided` have to
+// be woken, and at once: a wait that ran out would look again, and so hide a missing wake.
+fn expect_woken(tickets: [Ticket], decided: [Int], change: fn() fails Problem) {
+  start = Clock.monotonic()
+  _ = tasks.all(
+    () => {
+      _ = tasks.sleep(1s)
+      change()
+    },
+    () => tasks.each_index(tickets.size, at => {
+      if is_decided(tickets[at], 0s) { return }
+      is_due = decided.has(tickets[at].id())
+      expect is_decided(tickets[at], 2s) == is_due
+      expect Clock.monotonic() - start == if is_due { 1s } else { 2s }
+    }),
+  )
+}
+
+fn Callers.take_step(edit self, edit model: Model, step: Step, name: Str) {
+  match step {
+    :ask(amounts, allowance) => {
+      request = permits.Request { name, bundle: listed(amounts), allowance }
+      if model.refusal(amounts) is some(refusal) {
+        expect permits.ask(request) fails problem and problem == refusal
+        return
+      }
+
+      ticket = permits.ask(request)
+      model.requests.push(Request { id: ticket.id(), name, amounts, allowance })
+      _ = model.settle()
+      @tickets.push(ticket)
+    }
+    :give_back(pick, part) => if not model.requests.is_empty() {
+      edit request = model.requests[Int(pick) % model.requests.size]
+      if request.state == :waiting { return }  // A ticket has no such call.
+      id = request.id
+      if @tickets.find_where(ticket => ticket.id() == id) is some(at) {
+        @grants.push(@tickets.remove(at).collect(0s))
+      }
+
+      grant = @grants.first_where(grant => grant.id() == id) else panic("it keeps its ticket's id")
+      if request.give_back(part) is some(refusal) {
+        expect grant.give_back(listed(part)) fails problem and problem == refusal
+      } else {
+        expect_woken(@tickets, model.settle(), () => grant.give_back(listed(part)))
+      }
+    }
+    :leave(pick) => if not model.requests.is_empty() {
+      id = model.requests.remove(Int(pick) % model.requests.size).id
+      var leaving = Callers {}
+      if @tickets.find_where(ticket => ticket.id() == id) is some(at) {
+        leaving.tickets.push(@tickets.remove(at))
+      } else if @grants.find_where(grant => grant.id() == id) is some(at) {
+        leaving.grants.push(@grants.remove(at))
+      }
+
+      expect_woken(@tickets, model.settle(), () => { leaving = Callers {} })
+    }
+    :resize(resource, capacity) => {
+      refused = model.resize(resource, capacity)
+      for id in refused { @refusals[id] = :too_large(names[resource]) }
+      decided = refused + model.settle()
+      expect_woken(@tickets, decided, () => Permits.set_capacity(names[resource], capacity))
+    }
+  }
+}
+
+fn Callers.expect_same(self, model: Model) {
+  for resource, name in names {
+    capacity = model.capacities[resource]
+    expect Permits.usage(name) == Usage { capacity, held: capacity - model.free(resource) }
+  }
+
+  for ticket in @tickets {
+    if model.requests.first_where(request => request.id == ticket.id()) is some(request) {
+      expect ticket.wait(0s) == (request.state == :granted)
+      expect ticket.blockers() == model.blockers(request)
+    } else {
+      expect ticket.wait(0s) fails problem and problem == @refusals[ticket.id()]
+      expect ticket.blockers() == []
+    }
+  }
+
+  for grant in @grants {
+    request =
+      model.requests.first_where(request => request.id == grant.id()) else panic("it's held")
+    for resource, name in names { expect grant.held(name) == request.amounts[resource] }
+  }
+}
+
+fn compare(steps: [Step]) {
+  sim.set_max_delay(0ms)
+  var callers = Callers {}, model = Model { capacities: [4, 4, 4] }
+  for at, step in steps {
+    callers.take_step(edit model, step, "caller {at}")
+    callers.expect_same(model)
+  }
+
+  _ = take callers
+  expect names.all(name => Permits.usage(name)?.held == 0)
+}
+
+with Permits = Pool([("a", 4), ("b", 4), ("c", 4)])
+
+test "the pool agrees with the model" (steps: Steps) { compare(steps) }
+
+test "the pool agrees with the model over a long, busy run" (seed: u32) {
+  compare(busy_steps(seed))
+}
