@@ -51,6 +51,40 @@ test "a waiter is woken as soon as enough has come back" with Permits = Pool([("
   )
 }
 
+test "all the tasks that wait on one ticket are woken" with Permits = Pool([("cpu", 1)]) {
+  sim.set_max_delay(0ms)
+  start = Clock.monotonic()
+  grant = acquire(cpus("ann", 1), 0s)
+  ticket = ask(cpus("bo", 1))
+  _ = tasks.all(
+    () => tasks.each_index(3, _ => { expect ticket.wait(1m) }),
+    () => {
+      _ = tasks.sleep(1s)
+      grant.give_back([("cpu", 1)])
+    },
+  )
+
+  expect Clock.monotonic() - start == 1s
+}
+
+test "a request is passed exactly as often as its caller allowed"
+    with Permits = Pool([("cpu", 2)]) {
+  allowance = each(0, 1, 2, 3, 1000)
+  _grant = acquire(cpus("ann", 1), 0s)
+  _ticket = ask(cpus("large", 2, allowance))
+  for _ in 0..allowance { expect is_free(1) }
+  expect not is_free(1)
+}
+
+test "a wait lasts exactly as long as its timeout" with Permits = Pool([("cpu", 1)]) {
+  sim.set_max_delay(0ms)
+  timeout = each(0s - 1s, 0s, 1ms, 24h * 400)
+  _grant = acquire(cpus("ann", 1), 0s)
+  start = Clock.monotonic()
+  expect acquire(cpus("bo", 1), timeout) fails :timed_out
+  expect Clock.monotonic() - start == max(timeout, 0s)
+}
+
 test "when a waiter times out, what was saved for it goes to the next"
     with Permits = Pool([("cpu", 2)]) {
   sim.set_max_delay(0ms)
@@ -85,6 +119,20 @@ test "a task that's past its deadline isn't granted even what's free"
   })
 }
 
+test "a canceled task can't spend another request's allowance" with Permits = Pool([("cpu", 2)]) {
+  _grant = acquire(cpus("ann", 1), 0s)
+  _ticket = ask(cpus("large", 2, 1))
+  tasks.cancel_when(
+    () => {
+      _ = tasks.sleep(1m)
+      expect ask(cpus("canceled", 1)) fails :canceled
+    },
+    () => { _ = tasks.sleep(1s) },
+  )
+
+  expect is_free(1)
+}
+
 test "a panic frees both what its work held and its place in line"
     with Permits = Pool([("cpu", 2)]) {
   sim.allow_panics(1)
@@ -97,6 +145,18 @@ test "a panic frees both what its work held and its place in line"
       },
     )
   }) fails tasks.StopReport { .. }
+
+  expect is_free(2)
+}
+
+test "work that's stopped at its memory limit frees its grant and its ticket"
+    with Permits = Pool([("cpu", 2)]) {
+  sim.allow_panics(1)
+  expect tasks.isolated(limits: tasks.Limits { memory: 1 << 20 }, () => {
+    _grant = acquire(cpus("holder", 1), 0s)
+    _ticket = ask(cpus("waiter", 2))
+    List.filled(2 << 20, u8(0))
+  }) fails tasks.StopReport { reason: :memory, .. }
 
   expect is_free(2)
 }
@@ -150,6 +210,15 @@ test "a shrink keeps the grants, and at once fails a waiter that can never fit"
   expect grant.held("cpu") == 3 and Permits.usage("cpu") == Usage { capacity: 1, held: 3 }
 }
 
+test "a shrink's refusal names the resource that shrank"
+    with Permits = Pool([("cpu", 2), ("ram", 2)]) {
+  resource = each("cpu", "ram")
+  _grant = acquire(cpus("ann", 1), 0s)
+  ticket = ask(Request { name: "bo", bundle: [("cpu", 2), ("ram", 2)], allowance: 0 })
+  Permits.set_capacity(resource, 1)
+  expect ticket.collect(1s) fails :too_large(named) and named == resource
+}
+
 test "a refusal stands, even if the capacity grows again" with Permits = Pool([("cpu", 1)]) {
   _grant = acquire(cpus("ann", 1), 0s)
   ticket = ask(cpus("bo", 1))
@@ -172,6 +241,23 @@ test "growing a resource wakes its waiters" with Permits = Pool([]) {
   )
 
   expect Permits.usage("cpu") == Usage { capacity: 2, held: 1 }
+}
+
+test "a bad call is refused with its reason, and changes nothing"
+    with Permits = Pool([("cpu", 2)]) {
+  expect Pool([("ram", 1), ("ram", 1)]) fails :duplicate_resource("ram")
+  expect Pool([("ram", -1)]) fails :negative_amount("ram")
+  expect Permits.add_resource("cpu", 9) fails :duplicate_resource("cpu")
+  expect Permits.add_resource("ram", -1) fails :negative_amount("ram")
+  expect Permits.set_capacity("cpu", -1) fails :negative_amount("cpu")
+  expect Permits.set_capacity("ram", 1) fails :unknown_resource("ram")
+
+  request = cpus("ann", 1)
+  expect ask(Request { ..request, bundle: [("cpu", 1), ("ram", 1)] }) fails :unknown_resource("ram")
+  expect ask(Request { ..request, bundle: [("cpu", 2), ("cpu", -1)] }) fails :negative_amount("cpu")
+  expect ask(Request { ..request, bundle: [("cpu", 2), ("cpu", 1)] }) fails :too_large("cpu")
+  expect Permits.usage("cpu") == Usage { capacity: 2, held: 0 } and Permits.usage("ram") is none
+  expect is_free(2)
 }
 
 test "the pool remembers nothing of requests that have ended" {
