@@ -94,6 +94,37 @@ test "a shrink that races with callers turns away only the one that's too large"
   expect_sound(2)
 }
 
+test "callers that panic while they hold or wait don't strand the others" {
+  sim.allow_panics(2)
+  outcomes = simulate(only: [], () => cores.map(bundles, ((cpu, ram)) => {
+    if cpu == 1 {
+      request = Request { name: "buggy", bundle: [("cpu", 2), ("ram", ram)], allowance: 0 }
+      expect tasks.isolated(() => {
+        ticket = permits.ask(request)
+        if ticket.wait(5ms) { panic("a bug in a holder") } else { panic("a bug in a waiter") }
+      }) fails tasks.StopReport { reason: :panic, .. }
+    }
+
+    work(cpu, ram, 1, forever)
+  }))
+
+  expect outcomes.all(outcome => outcome == :done)
+  expect_sound(3)
+}
+
+test "callers on several cores share one allowance between them" {
+  allowance = each(0, 1, 3)
+  Permits.set_capacity("cpu", 9)  // There's room for them all, so only the allowance stops any.
+  small = Request { name: "small", bundle: [("cpu", 1)], allowance: 0 }
+  _grant = permits.acquire(small, 0s)
+  _ticket = permits.ask(Request { name: "large", bundle: [("cpu", 9)], allowance })
+  outcomes = simulate(
+    only: [],
+    () => cores.map([0ms, 0ms, 5ms, 10ms, 20ms], timeout => work(1, 0, 0, timeout)),
+  )
+  expect outcomes.count(outcome => outcome == :done) == allowance
+}
+
 test "an endless stream of small requests doesn't starve a large one" {
   outcome = simulate(
     only: [],
