@@ -10,8 +10,13 @@ pub type Bundle = Map<Text, Amount>
 
 // Makes a bundle from a caller's list, in which a resource may appear any number of times.
 pub fn of(amounts: [(Text, Int)]) -> Bundle fails Problem {
+  claim fails == not is_well_formed(amounts)
+  claim if succeeds { adds_up_to(amounts, result) }
+
   var bundle = Bundle()
-  for (resource, amount) in amounts {
+  for at, (resource, amount) in amounts {
+    invariant adds_up_to(amounts[..at], bundle)
+
     if amount < 0 { fail Problem.negative_amount(resource) }
     if amount == 0 { continue }
     total = amount.checked_add(amount_of(bundle, resource)) else fail Problem.too_large(resource)
@@ -19,6 +24,22 @@ pub fn of(amounts: [(Text, Int)]) -> Bundle fails Problem {
   }
 
   bundle
+}
+
+pub spec fn total_of(amounts: [(Text, Int)], resource: Str) -> Int {
+  amounts.sum(((named, amount)) => if named == resource { amount } else { 0 })
+}
+
+// No amount is negative, and each resource's total fits in an Int.
+pub spec fn is_well_formed(amounts: [(Text, Int)]) -> Bool {
+  every (resource, amount) in amounts {
+    amount >= 0 and total_of(amounts, resource) <= Int.max_value()
+  }
+}
+
+// The bundle has exactly as much of each resource as the list does.
+pub spec fn adds_up_to(amounts: [(Text, Int)], bundle: Bundle) -> Bool {
+  every resource: Text { amount_of(bundle, resource) == total_of(amounts, resource) }
 }
 
 pub fn amount_of(bundle: Bundle, resource: Str) -> Count {
