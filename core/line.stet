@@ -15,7 +15,7 @@ pub type Line {
   pub readonly ledger: Ledger = Ledger(),
   pub readonly waiters: List<Waiter> = [],  // The oldest is first.
   saved: Set<Text> = Set(),  // The resources that are wanted by waiters who can't be passed.
-  next_id: Int = 1,
+  pub readonly next_id: Int = 1,
 }
   // A waiter holds nothing.
   claim every waiter in @waiters { waiter.id < @next_id and not @ledger.grants.has(waiter.id) }
@@ -41,6 +41,11 @@ pub type Line {
     keeps_capacities(old @ledger, @ledger, none)
   }
   claim every pub method except [give_back, leave] { keeps_grants(old @ledger, @ledger, none) }
+
+  // Neither an id nor a pass is ever forgotten, and a request that has ended never comes back.
+  claim every pub method { @next_id >= old @next_id }
+  claim every pub method { (old @ledger.history).is_prefix_of(@ledger.history) }
+  claim every pub method except [ask] { adds_only(old self, self, none) }
 
 // The ids of the waiters whose waits were ended by a change of capacity.
 pub data Resized { granted: List<Int>, refused: List<Int> }
@@ -102,6 +107,12 @@ pub fn Line.ask(edit self, name: Str, take bundle: Bundle, allowance: Count) -> 
     @serves(Waiter { id: result, name, bundle: old bundle, allowance })
   }
 
+  // The id is greater than any that was returned before, so it's nobody else's.
+  claim if succeeds {
+    old @next_id <= result < @next_id and not (old self).knows(result)
+  }
+
+  claim if succeeds { adds_only(old self, self, result) }
   claim every waiter in old @waiters { @serves(waiter) }
 
   for resource, amount in bundle {
@@ -220,6 +231,7 @@ fn Line.readmit(edit self, take waiters: List<Waiter>) -> List<Int> {
   proved require is_in_order(waiters) and every waiter in waiters { @may_admit(waiter) }
   claim grants_within_capacity(old @ledger, @ledger) and keeps_grants(old @ledger, @ledger, none)
   claim only_grants(old @ledger, @ledger)
+  claim (old @ledger.history).is_prefix_of(@ledger.history)
   claim every waiter in old waiters { @serves(waiter) }
   claim lists_new_grants(result, old @ledger, @ledger)
   claim every id: Int {
@@ -236,6 +248,7 @@ fn Line.readmit(edit self, take waiters: List<Waiter>) -> List<Int> {
     invariant grants_within_capacity(old @ledger, @ledger)
       and keeps_grants(old @ledger, @ledger, none)
     invariant only_grants(old @ledger, @ledger)
+    invariant (old @ledger.history).is_prefix_of(@ledger.history)
     invariant lists_new_grants(granted, old @ledger, @ledger)
     invariant every id: Int {
       if @knows(id) {

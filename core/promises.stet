@@ -35,18 +35,25 @@ spec fn only_grants(before: Ledger, after: Ledger) -> Bool {
 // The request has its whole bundle, or is still waiting for it on the same terms.
 spec fn Line.serves(self, request: Waiter) -> Bool {
   if @ledger.grants.get(request.id) is some(holder) {
-    identical(holder.bundle, request.bundle)
+    holder.name == request.name and identical(holder.bundle, request.bundle)
   } else {
     any waiter in @waiters { is_same_request(waiter, request) }
   }
 }
 
 spec fn is_same_request(a: Waiter, b: Waiter) -> Bool {
-  a.id == b.id and identical(a.bundle, b.bundle) and a.allowance == b.allowance
+  a.id == b.id and a.name == b.name and identical(a.bundle, b.bundle) and a.allowance == b.allowance
 }
 
 spec fn Line.knows(self, id: Int) -> Bool {
   @ledger.grants.has(id) or any waiter in @waiters { waiter.id == id }
+}
+
+// No request has appeared, apart from the caller's own.
+spec fn adds_only(before: Line, after: Line, own_id: Int?) -> Bool {
+  every id: Int {
+    if after.knows(id) { before.knows(id) or own_id == id }
+  }
 }
 
 spec fn is_in_order(waiters: [Waiter]) -> Bool {
