@@ -1,7 +1,10 @@
 // Explains why a request is waiting.
 
+part blocking
+
 import ./bundles { Bundle }
-import ./line { Line }
+import ./ledger
+import ./line { Line, Waiter }
 
 pub type Reason =
   | holds       // It holds resources that the waiter can't get enough of.
@@ -24,31 +27,87 @@ Blocker is Shown {
 
 // Returns a waiter's blockers, oldest first, or an empty list if the request isn't waiting.
 pub fn of(line: Line, id: Int) -> List<Blocker> {
+  claim explains(line, id, result)
+
+  // A waiter is always blocked by somebody.
+  claim result.is_empty() == not line.is_waiting(id)
+
   position = line.waiters.find_where(waiter => waiter.id == id) else return []
-  wanted = line.waiters[position].bundle
-  var lacking = copy wanted
+  var found = holders_in_the_way(line, line.waiters[position])
+  found.append(waiters_in_the_way(line, position))
+  spec waiter = line.waiters[position]
+  prove every other in line.waiters {
+    if other.id == id { identical(other, waiter) }
+  }
+
+  prove has_all_holders(line, waiter, found) and has_all_waiters(line, waiter, found)
+  prove has_no_repeats(found)
+  spec unsorted = found
+  found.sort_by_int(blocker => blocker.id)
+  prove every other: Int {
+    if is_listed(unsorted, other) { is_listed(found, other) }
+  }
+
+  prove has_no_repeats(found)
+  prove has_all_holders(line, waiter, found) and has_all_waiters(line, waiter, found)
+  proof somebody_blocks(line, position, found)
+  found
+}
+
+fn holders_in_the_way(line: Line, waiter: Waiter) -> List<Blocker> {
+  claim every blocker in result {
+    blocker.reason == :holds and is_in_the_way(line, waiter, blocker)
+  }
+
+  claim has_all_holders(line, waiter, result) and has_no_repeats(result)
+
+  var lacking = copy waiter.bundle
   lacking.retain((resource, amount) => not line.ledger.has_room(resource, amount))
 
   var found = List<Blocker>()
-  for holder_id, holder in line.ledger.grants {
+  for id, holder in line.ledger.grants {
+    invariant has_no_repeats(found) and every blocker in found { not _rest.has(blocker.id) }
+    invariant every seen, other in line.ledger.grants {
+      if not _rest.has(seen) and bundles.overlap(lacking, other.bundle) { is_listed(found, seen) }
+    }
+
     amounts = overlap(holder.bundle, lacking)
     if amounts.is_empty() { continue }
-    found.push(Blocker { id: holder_id, name: holder.name, reason: :holds, amounts })
+    found.push(Blocker { id, name: holder.name, reason: :holds, amounts })
   }
 
-  for earlier in line.waiters[..position] {
+  found
+}
+
+fn waiters_in_the_way(line: Line, position: Size) -> List<Blocker> {
+  require position < line.waiters.size
+  spec waiter = line.waiters[position]
+  claim every blocker in result {
+    blocker.reason == :goes_first and is_in_the_way(line, waiter, blocker)
+  }
+
+  claim has_all_waiters(line, waiter, result) and has_no_repeats(result)
+
+  var found = List<Blocker>()
+  for at, earlier in line.waiters[..position] {
+    invariant has_no_repeats(found) and every blocker in found { blocker.id < line.waiters[at].id }
+
     if earlier.can_be_passed() { continue }
-    amounts = overlap(earlier.bundle, wanted)
+    amounts = overlap(earlier.bundle, line.waiters[position].bundle)
     if amounts.is_empty() { continue }
     found.push(Blocker { id: earlier.id, name: earlier.name, reason: :goes_first, amounts })
   }
 
-  found.sort_by_int(blocker => blocker.id)
   found
 }
 
 // Returns `theirs` for just the resources that `ours` names, in our order.
 fn overlap(theirs: Bundle, ours: Bundle) -> List<(Text, Int)> {
+  claim every (resource, amount) in result { ours.has(resource) and theirs.get(resource) == amount }
+  claim every resource, _ in ours {
+    if theirs.has(resource) { mentions(result, resource) }
+  }
+
   var amounts = List<(Text, Int)>()
   for resource, _ in ours {
     if theirs.get(resource) is some(amount) { amounts.push((resource, amount)) }

@@ -139,3 +139,8 @@ fn free(edit resources: Map<Text, Usage>, bundle: Bundle) {
 
   for resource, amount in bundle { resources[resource].held -= amount }
 }
+
+pub proof fn has_a_holder(ledger: Ledger, resource: Str) {
+  require ledger.held(resource) > 0
+  claim any _, holder in ledger.grants { holder.bundle.has(resource) }
+}

@@ -45,9 +45,11 @@ spec fn is_same_request(a: Waiter, b: Waiter) -> Bool {
   a.id == b.id and a.name == b.name and identical(a.bundle, b.bundle) and a.allowance == b.allowance
 }
 
-spec fn Line.knows(self, id: Int) -> Bool {
-  @ledger.grants.has(id) or any waiter in @waiters { waiter.id == id }
+pub spec fn Line.is_waiting(self, id: Int) -> Bool {
+  any waiter in @waiters { waiter.id == id }
 }
+
+spec fn Line.knows(self, id: Int) -> Bool { @ledger.grants.has(id) or @is_waiting(id) }
 
 // No request has appeared, apart from the caller's own.
 spec fn adds_only(before: Line, after: Line, own_id: Int?) -> Bool {
