@@ -122,6 +122,11 @@ pub unique port type Pool {
   to_wake: Map<Int, tasks.Notify> = Map(),
   refusals: Map<Int, Problem> = Map(),  // For the tickets that a shrink has turned away.
 }
+  // Each waiter can be woken, and nothing is kept for waking anyone else.
+  claim every id: Int { @to_wake.has(id) == @line.is_waiting(id) }
+
+  // A refusal is never mistaken for the answer to a live request, or to a later one.
+  claim every id, _ in @refusals { id < @line.next_id and not @line.knows(id) }
 
 // Makes a pool from each resource's name and capacity.
 pub fn Pool.new(capacities: [(Text, Int)]) -> Pool fails Problem uses tasks {
@@ -139,8 +144,8 @@ pub fn Pool.add_resource(edit self, resource: Str, capacity: Int) fails Problem 
 pub fn Pool.set_capacity(edit self, resource: Str, capacity: Int) fails Problem uses tasks {
   resized = @line.set_capacity(resource, capacity)
   for id in resized.refused { @refusals[id] = :too_large(resource) }
-  @wake(resized.refused)
-  @wake(resized.granted)
+  wake(edit @to_wake, resized.refused)
+  wake(edit @to_wake, resized.granted)
 }
 
 // Returns a resource's capacity and how much of it is held, or none if there's no such resource.
@@ -167,18 +172,28 @@ internal fn Pool.held_by(self, key: Key, resource: Str) -> Int {
 }
 
 internal fn Pool.give_back(edit self, key: Key, part: [(Text, Int)]) fails Problem uses tasks {
-  @wake(@line.give_back(key.id, bundles.of(part)))
+  wake(edit @to_wake, @line.give_back(key.id, bundles.of(part)))
 }
 
 internal fn Pool.leave(edit self, key: Key) uses tasks {
   _ = @to_wake.swap_remove(key.id)
   _ = @refusals.swap_remove(key.id)
-  @wake(@line.leave(key.id))
+  wake(edit @to_wake, @line.leave(key.id))
 }
 
-fn Pool.wake(edit self, ids: [Int]) {
-  for id in ids {
-    decided = @to_wake.swap_remove(id) else panic("each waiter is decided once")
+fn wake(edit to_wake: Map<Int, tasks.Notify>, ids: [Int]) {
+  proved require line.has_no_repeats(ids) and every id in ids { to_wake.has(id) }
+  claim never panics
+  claim every id: Int {
+    to_wake.get(id) == if ids.has(id) { none } else { (old to_wake).get(id) }
+  }
+
+  for at, id in ids {
+    invariant every other: Int {
+      to_wake.get(other) == if ids[..at].has(other) { none } else { (old to_wake).get(other) }
+    }
+
+    decided = to_wake.swap_remove(id) else panic("each waiter is decided once")
     decided.wake_all()
   }
 }

@@ -76,6 +76,15 @@ pub fn Line.set_capacity(edit self, resource: Str, capacity: Int) -> Resized fai
     every id in result.refused { not @knows(id) }
   }
 
+  // Nobody is refused who could still be granted.
+  claim if succeeds {
+    has_no_repeats(result.refused) and every id in result.refused {
+      any waiter in old @waiters {
+        waiter.id == id and amount_of(waiter.bundle, resource) > capacity
+      }
+    }
+  }
+
   claim if succeeds { lists_new_grants(result.granted, old @ledger, @ledger) }
   claim fails == (capacity < 0 or not (old @ledger).resources.has(resource))
   claim if fails { identical(self, old self) } else { @ledger.capacity(resource) == capacity }

@@ -49,7 +49,7 @@ pub spec fn Line.is_waiting(self, id: Int) -> Bool {
   any waiter in @waiters { waiter.id == id }
 }
 
-spec fn Line.knows(self, id: Int) -> Bool { @ledger.grants.has(id) or @is_waiting(id) }
+pub spec fn Line.knows(self, id: Int) -> Bool { @ledger.grants.has(id) or @is_waiting(id) }
 
 // No request has appeared, apart from the caller's own.
 spec fn adds_only(before: Line, after: Line, own_id: Int?) -> Bool {
@@ -95,8 +95,14 @@ spec fn is_possible(ledger: Ledger, bundle: Bundle) -> Bool {
 }
 
 spec fn lists_new_grants(ids: [Int], before: Ledger, after: Ledger) -> Bool {
-  every id: Int {
+  has_no_repeats(ids) and every id: Int {
     ids.has(id) == (after.grants.has(id) and not before.grants.has(id))
+  }
+}
+
+pub spec fn has_no_repeats(ids: [Int]) -> Bool {
+  every later in 0..ids.size {
+    every earlier in 0..later { ids[earlier] != ids[later] }
   }
 }
 
