@@ -15,9 +15,9 @@ must only panic explicitly
 
 import tasks
 import ./core/blockers
-import ./core/bundles
+import ./core/bundles { adds_up_to, amount_of, is_well_formed, total_of }
 import ./core/ledger
-import ./core/line { Line }
+import ./core/line { Line, adds_only, grants_within_capacity, keeps_capacities, keeps_grants }
 import ./core/problems
 
 pub type Count = bundles.Count
@@ -128,20 +128,105 @@ pub unique port type Pool {
   // A refusal is never mistaken for the answer to a live request, or to a later one.
   claim every id, _ in @refusals { id < @line.next_id and not @line.knows(id) }
 
+  claim every method { grants_within_capacity(old @line.ledger, @line.ledger) }
+  claim every method {
+    (old @line.ledger.history).is_prefix_of(@line.ledger.history)
+  }
+  claim every method {
+    @identity == old @identity and @line.next_id >= old @line.next_id
+  }
+  claim every method except [leave] {
+    if fails { identical(self, old self) }
+  }
+
+  // A method that's left out of one of these says in its own claims what it may change.
+  claim every method except [ask] { adds_only(old @line, @line, none) }
+  claim every method except [give_back, leave] {
+    keeps_grants(old @line.ledger, @line.ledger, none)
+  }
+  claim every method except [add_resource, set_capacity] {
+    keeps_capacities(old @line.ledger, @line.ledger, none)
+  }
+  claim every method except [set_capacity, leave] {
+    identical(@refusals, old @refusals)
+      and every waiter in old @line.waiters { @line.serves(waiter) }
+  }
+
+// The request has the whole of the list that its caller wrote, or is waiting for it on those terms.
+spec fn Pool.serves(self, id: Int, request: Request) -> Bool {
+  if @line.ledger.grants.get(id) is some(holder) {
+    holder.name == request.name and adds_up_to(request.bundle, holder.bundle)
+  } else {
+    any waiter in @line.waiters {
+      waiter.id == id
+        and waiter.name == request.name
+        and waiter.allowance == request.allowance
+        and adds_up_to(request.bundle, waiter.bundle)
+    }
+  }
+}
+
 // Makes a pool from each resource's name and capacity.
 pub fn Pool.new(capacities: [(Text, Int)]) -> Pool fails Problem uses tasks {
+  claim fails == any at, (resource, capacity) in capacities {
+    capacity < 0 or any earlier in 0..at { capacities[earlier].0 == resource }
+  }
+
+  claim if succeeds {
+    every resource: Text {
+      result.line.ledger.capacity(resource) == total_of(capacities, resource)
+    }
+  }
+
+  claim if succeeds {
+    every id: Int { not result.line.knows(id) }
+  }
+
   var pool = Pool { identity: tasks.Notify.new(), line: Line() }
-  for (resource, capacity) in capacities { pool.add_resource(resource, capacity) }
+  for at, (resource, capacity) in capacities {
+    invariant every name: Text {
+      pool.line.ledger.capacity(name) == total_of(capacities[..at], name)
+        and pool.line.ledger.resources.has(name)
+          == any earlier in 0..at { capacities[earlier].0 == name }
+    }
+
+    pool.add_resource(resource, capacity)
+  }
+
   pool
 }
 
 pub fn Pool.add_resource(edit self, resource: Str, capacity: Int) fails Problem {
+  claim fails == (capacity < 0 or (old @line.ledger).resources.has(resource))
+  claim if succeeds { @line.ledger.capacity(resource) == capacity }
+  claim keeps_capacities(old @line.ledger, @line.ledger, resource)
+  claim if succeeds {
+    every name: Text {
+      @line.ledger.resources.has(name)
+        == (name == resource or (old @line.ledger).resources.has(name))
+    }
+  }
+
   @line.add_resource(resource, capacity)
 }
 
 // Grants are kept, even if they come to more than the new capacity. A waiter that wants more than
 // the new capacity fails with `:too_large`.
 pub fn Pool.set_capacity(edit self, resource: Str, capacity: Int) fails Problem uses tasks {
+  claim fails == (capacity < 0 or not (old @line.ledger).resources.has(resource))
+  claim if succeeds { @line.ledger.capacity(resource) == capacity }
+  claim keeps_capacities(old @line.ledger, @line.ledger, resource)
+  claim every id, problem in old @refusals { @refusals.get(id) == problem }
+  claim if succeeds {
+    every waiter in old @line.waiters {
+      if amount_of(waiter.bundle, resource) > capacity {
+        @refusals.get(waiter.id) is some(:too_large(named)) and named == resource
+      } else {
+        @line.serves(waiter)
+      }
+    }
+  }
+
   resized = @line.set_capacity(resource, capacity)
   for id in resized.refused { @refusals[id] = :too_large(resource) }
   wake(edit @to_wake, resized.refused)
@@ -152,6 +237,19 @@ pub fn Pool.set_capacity(edit self, resource: Str, capacity: Int) fails Problem 
 pub fn Pool.usage(self, resource: Str) -> Usage? { @line.ledger.resources.get(resource) }
 
 internal fn Pool.ask(edit self, request: Request) -> Key fails Problem uses tasks {
+  claim succeeds
+    == (is_well_formed(request.bundle) and every resource: Text {
+      total_of(request.bundle, resource) <= (old @line.ledger).capacity(resource)
+    })
+
+  claim if succeeds {
+    @serves(result.id, request) and adds_only(old @line, @line, result.id)
+  }
+
+  claim if succeeds {
+    result.pool == @identity and old @line.next_id <= result.id < @line.next_id
+  }
+
   id = @line.ask(request.name, bundles.of(request.bundle), request.allowance)
   key = Key { pool: @identity, id, decided: tasks.Notify.new() }
   if not @line.ledger.grants.has(id) { @to_wake[id] = key.decided }
@@ -161,21 +259,49 @@ internal fn Pool.ask(edit self, request: Request) -> Key fails Problem uses task
 internal fn Pool.has_issued(self, key: Key) -> Bool { key.pool == @identity }
 
 internal fn Pool.is_granted(self, key: Key) -> Bool fails Problem {
+  claim fails == @refusals.has(key.id)
+  claim if fails problem { @refusals.get(key.id) == problem }
+  claim if succeeds { result == @line.ledger.grants.has(key.id) }
+
   if @refusals.get(key.id) is some(problem) { fail problem }
   @line.ledger.grants.has(key.id)
 }
 
-internal fn Pool.blockers(self, key: Key) -> List<Blocker> { blockers.of(@line, key.id) }
+internal fn Pool.blockers(self, key: Key) -> List<Blocker> {
+  claim blockers.explains(@line, key.id, result)
+  claim result.is_empty() == not @line.is_waiting(key.id)
+
+  blockers.of(@line, key.id)
+}
 
 internal fn Pool.held_by(self, key: Key, resource: Str) -> Int {
   @line.ledger.held_by(key.id, resource)
 }
 
 internal fn Pool.give_back(edit self, key: Key, part: [(Text, Int)]) fails Problem uses tasks {
+  claim succeeds
+    == (is_well_formed(part) and every resource: Text {
+      total_of(part, resource) <= (old self).held_by(key, resource)
+    })
+
+  claim if succeeds and (old @line.ledger).grants.has(key.id) {
+    every resource: Text {
+      @held_by(key, resource) == (old self).held_by(key, resource) - total_of(part, resource)
+    }
+  }
+
+  claim keeps_grants(old @line.ledger, @line.ledger, key.id)
+
   wake(edit @to_wake, @line.give_back(key.id, bundles.of(part)))
 }
 
 internal fn Pool.leave(edit self, key: Key) uses tasks {
+  claim not @line.knows(key.id) and keeps_grants(old @line.ledger, @line.ledger, key.id)
+  claim every waiter in old @line.waiters { waiter.id == key.id or @line.serves(waiter) }
+  claim every id: Int {
+    @refusals.get(id) == if id == key.id { none } else { (old @refusals).get(id) }
+  }
+
   _ = @to_wake.swap_remove(key.id)
   _ = @refusals.swap_remove(key.id)
   wake(edit @to_wake, @line.leave(key.id))

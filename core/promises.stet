@@ -3,7 +3,7 @@
 part of line
 
 // Whatever was granted between the two ledgers left each of its resources within its capacity.
-spec fn grants_within_capacity(before: Ledger, after: Ledger) -> Bool {
+pub spec fn grants_within_capacity(before: Ledger, after: Ledger) -> Bool {
   every id, holder in after.grants {
     before.grants.has(id)
       or every resource, _ in holder.bundle { after.held(resource) <= after.capacity(resource) }
@@ -11,13 +11,13 @@ spec fn grants_within_capacity(before: Ledger, after: Ledger) -> Bool {
 }
 
 // Every grant is exactly as it was, unless it's the caller's own.
-spec fn keeps_grants(before: Ledger, after: Ledger, own_id: Int?) -> Bool {
+pub spec fn keeps_grants(before: Ledger, after: Ledger, own_id: Int?) -> Bool {
   every id, holder in before.grants {
     own_id == id or identical(after.grants.get(id), some(holder))
   }
 }
 
-spec fn keeps_capacities(before: Ledger, after: Ledger, resized: Str?) -> Bool {
+pub spec fn keeps_capacities(before: Ledger, after: Ledger, resized: Str?) -> Bool {
   every resource: Text {
     resized == resource or after.capacity(resource) == before.capacity(resource)
   }
@@ -33,7 +33,7 @@ spec fn only_grants(before: Ledger, after: Ledger) -> Bool {
 }
 
 // The request has its whole bundle, or is still waiting for it on the same terms.
-spec fn Line.serves(self, request: Waiter) -> Bool {
+pub spec fn Line.serves(self, request: Waiter) -> Bool {
   if @ledger.grants.get(request.id) is some(holder) {
     holder.name == request.name and identical(holder.bundle, request.bundle)
   } else {
@@ -52,7 +52,7 @@ pub spec fn Line.is_waiting(self, id: Int) -> Bool {
 pub spec fn Line.knows(self, id: Int) -> Bool { @ledger.grants.has(id) or @is_waiting(id) }
 
 // No request has appeared, apart from the caller's own.
-spec fn adds_only(before: Line, after: Line, own_id: Int?) -> Bool {
+pub spec fn adds_only(before: Line, after: Line, own_id: Int?) -> Bool {
   every id: Int {
     if after.knows(id) { before.knows(id) or own_id == id }
   }
