@@ -152,6 +152,11 @@ pub unique port type Pool {
       and every waiter in old @line.waiters { @line.serves(waiter) }
   }
 
+  // Whoever stops being a waiter is woken.
+  claim every method except [leave] {
+    every id, decided in old @to_wake { @to_wake.get(id) == decided or announce(decided) called }
+  }
+
 // The request has the whole of the list that its caller wrote, or is waiting for it on those terms.
 spec fn Pool.serves(self, id: Int, request: Request) -> Bool {
   if @line.ledger.grants.get(id) is some(holder) {
@@ -302,6 +307,10 @@ internal fn Pool.leave(edit self, key: Key) uses tasks {
     @refusals.get(id) == if id == key.id { none } else { (old @refusals).get(id) }
   }
 
+  claim every id, decided in old @to_wake {
+    id == key.id or @to_wake.get(id) == decided or announce(decided) called
+  }
+
   _ = @to_wake.swap_remove(key.id)
   _ = @refusals.swap_remove(key.id)
   wake(edit @to_wake, @line.leave(key.id))
@@ -310,6 +319,7 @@ internal fn Pool.leave(edit self, key: Key) uses tasks {
 fn wake(edit to_wake: Map<Int, tasks.Notify>, ids: [Int]) {
   proved require line.has_no_repeats(ids) and every id in ids { to_wake.has(id) }
   claim never panics
+  claim every id, decided in old to_wake { not ids.has(id) or announce(decided) called }
   claim every id: Int {
     to_wake.get(id) == if ids.has(id) { none } else { (old to_wake).get(id) }
   }
@@ -320,6 +330,9 @@ fn wake(edit to_wake: Map<Int, tasks.Notify>, ids: [Int]) {
     }
 
     decided = to_wake.swap_remove(id) else panic("each waiter is decided once")
-    decided.wake_all()
+    announce(decided)
   }
 }
+
+// A claim can't name the calls of `tasks`, so they name this. Several tasks may wait on one ticket.
+fn announce(decided: tasks.Notify) { decided.wake_all() }
