@@ -55,16 +55,35 @@ fn Key.checked(self) -> Key {
   self
 }
 
-fn leave(key: Key) { Permits.leave(key.checked()) }
+spec fn Key.was_checked(self) -> Bool { Permits.has_issued(self) returned true }
+
+fn leave(key: Key) {
+  claim before Permits.leave(used) { used == key and used.was_checked() }
+  claim Permits.leave(key) called
+
+  Permits.leave(key.checked())
+}
 
 // Waits until the whole bundle is granted. With a timeout of 0s it succeeds only if it needn't
 // wait.
 pub fn acquire(request: Request, timeout: Duration) -> Grant fails Problem uses Permits, tasks {
+  claim if succeeds {
+    any Permits.ask(asked) returned key { asked == request and key == result.entry.key }
+  }
+
+  claim if succeeds { Permits.is_granted(result.entry.key) returned true }
+
   ask(request).collect(timeout)
 }
 
 // Joins the line without waiting. Use this to learn who is in the way while you wait.
 pub fn ask(request: Request) -> Ticket fails Problem uses Permits, tasks {
+  claim Permits.ask.calls.size <= 1
+  claim succeeds == Permits.ask returned _
+  claim if succeeds {
+    any Permits.ask(asked) returned key { asked == request and key == result.entry.key }
+  }
+
   // A task that can't use a grant mustn't spend other requests' allowances on one.
   fail_if_canceled()
   Ticket { entry: Entry { key: Permits.ask(request) } }
@@ -73,6 +92,9 @@ pub fn ask(request: Request) -> Ticket fails Problem uses Permits, tasks {
 // Waits for at most `time`, and returns whether the bundle has been granted. The ticket keeps its
 // place either way. It fails if the task is canceled or past its deadline, so a loop can't spin.
 pub fn Ticket.wait(self, time: Duration) -> Bool fails Problem uses Permits, tasks {
+  claim before Permits.is_granted(used) { used == @entry.key and used.was_checked() }
+  claim if succeeds and result { Permits.is_granted(@entry.key) returned true }
+
   key = @entry.key.checked()
   if key.decided.wait_until(time, () => Permits.is_granted(key)) { return true }
   fail_if_canceled()
@@ -81,6 +103,10 @@ pub fn Ticket.wait(self, time: Duration) -> Bool fails Problem uses Permits, tas
 
 // Waits for the grant, and leaves the line if it doesn't come in time.
 pub fn Ticket.collect(take self, timeout: Duration) -> Grant fails Problem uses Permits, tasks {
+  claim if succeeds {
+    result.entry.key == (old self).entry.key and Permits.is_granted(result.entry.key) returned true
+  }
+
   if not @wait(timeout) { fail Problem.timed_out }
   Ticket { entry } = take self
   Grant { entry }
@@ -89,6 +115,9 @@ pub fn Ticket.collect(take self, timeout: Duration) -> Grant fails Problem uses 
 // Returns the requests that are in this one's way, oldest first. The list is empty only if the wait
 // is over.
 pub fn Ticket.blockers(self) -> List<Blocker> uses Permits {
+  claim before Permits.blockers(used) { used.was_checked() }
+  claim any Permits.blockers(used) returned found { used == @entry.key and found == result }
+
   Permits.blockers(@entry.key.checked())
 }
 
@@ -104,6 +133,13 @@ fn fail_if_canceled() fails Problem {
 
 // Returns part of the bundle, and keeps the rest.
 pub fn Grant.give_back(self, part: [(Text, Int)]) fails Problem uses Permits {
+  claim before Permits.give_back(used, given) {
+    used == @entry.key and used.was_checked() and given == part
+  }
+
+  claim Permits.give_back.calls.size == 1
+  claim succeeds == Permits.give_back returned _
+
   Permits.give_back(@entry.key.checked(), part)
 }
 
@@ -112,6 +148,11 @@ pub fn Grant.release(take self) uses Permits { _ = take self }
 
 // How much of a resource this grant still holds.
 pub fn Grant.held(self, resource: Str) -> Int uses Permits {
+  claim before Permits.held_by(used, _) { used.was_checked() }
+  claim any Permits.held_by(used, named) returned held {
+    used == @entry.key and named == resource and held == result
+  }
+
   Permits.held_by(@entry.key.checked(), resource)
 }
 
