@@ -34,7 +34,7 @@ pub fn of(line: Line, id: Int) -> List<Blocker> {
 
   position = line.waiters.find_where(waiter => waiter.id == id) else return []
   var found = holders_in_the_way(line, line.waiters[position])
-  found.append(waiters_in_the_way(line, position))
+  add_earlier_waiters(edit found, line, position)
   spec waiter = line.waiters[position]
   prove every other in line.waiters {
     if other.id == id { identical(other, waiter) }
@@ -79,26 +79,26 @@ fn holders_in_the_way(line: Line, waiter: Waiter) -> List<Blocker> {
   found
 }
 
-fn waiters_in_the_way(line: Line, position: Size) -> List<Blocker> {
+fn add_earlier_waiters(edit found: List<Blocker>, line: Line, position: Size) {
   require position < line.waiters.size
+  proved require has_no_repeats(found)
+    and every holder in found { line.ledger.grants.has(holder.id) }
   spec waiter = line.waiters[position]
-  claim every blocker in result {
-    blocker.reason == :goes_first and is_in_the_way(line, waiter, blocker)
-  }
+  claim (old found).is_prefix_of(found)
+  claim every at in (old found).size..found.size { is_in_the_way(line, waiter, found[at]) }
+  claim has_all_waiters(line, waiter, found) and has_no_repeats(found)
 
-  claim has_all_waiters(line, waiter, result) and has_no_repeats(result)
-
-  var found = List<Blocker>()
+  wanted = line.waiters[position].bundle
   for at, earlier in line.waiters[..position] {
-    invariant has_no_repeats(found) and every blocker in found { blocker.id < line.waiters[at].id }
+    invariant has_no_repeats(found) and every blocker in found {
+      line.ledger.grants.has(blocker.id) or blocker.id < line.waiters[at].id
+    }
 
     if earlier.can_be_passed() { continue }
-    amounts = overlap(earlier.bundle, line.waiters[position].bundle)
+    amounts = overlap(earlier.bundle, wanted)
     if amounts.is_empty() { continue }
     found.push(Blocker { id: earlier.id, name: earlier.name, reason: :goes_first, amounts })
   }
-
-  found
 }
 
 // Returns `theirs` for just the resources that `ours` names, in our order.
