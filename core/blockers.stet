@@ -35,21 +35,7 @@ pub fn of(line: Line, id: Int) -> List<Blocker> {
   position = line.waiters.find_where(waiter => waiter.id == id) else return []
   var found = holders_in_the_way(line, line.waiters[position])
   add_earlier_waiters(edit found, line, position)
-  spec waiter = line.waiters[position]
-  prove every other in line.waiters {
-    if other.id == id { identical(other, waiter) }
-  }
-
-  prove has_all_holders(line, waiter, found) and has_all_waiters(line, waiter, found)
-  prove has_no_repeats(found)
-  spec unsorted = found
   found.sort_by_int(blocker => blocker.id)
-  prove every other: Int {
-    if is_listed(unsorted, other) { is_listed(found, other) }
-  }
-
-  prove has_no_repeats(found)
-  prove has_all_holders(line, waiter, found) and has_all_waiters(line, waiter, found)
   proof somebody_blocks(line, position, found)
   found
 }

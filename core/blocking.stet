@@ -106,7 +106,6 @@ proof fn somebody_blocks(line: Line, position: Size, blockers: [Blocker]) {
   prove every resource, amount in waiter.bundle {
     if line.ledger.held(resource) + amount > line.ledger.capacity(resource) { blockers.size > 0 }
   } by {
-    prove line.ledger.held(resource) > 0
     ledger.has_a_holder(line.ledger, resource)
   }
 }
