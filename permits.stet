@@ -79,6 +79,7 @@ pub fn acquire(request: Request, timeout: Duration) -> Grant fails Problem uses 
 // Joins the line without waiting. Use this to learn who is in the way while you wait.
 pub fn ask(request: Request) -> Ticket fails Problem uses Permits, tasks {
   claim Permits.ask.calls.size <= 1
+  claim Permits.ask called or fail_if_canceled failed _
   claim succeeds == Permits.ask returned _
   claim if succeeds {
     any Permits.ask(asked) returned key { asked == request and key == result.entry.key }
@@ -93,7 +94,9 @@ pub fn ask(request: Request) -> Ticket fails Problem uses Permits, tasks {
 // place either way. It fails if the task is canceled or past its deadline, so a loop can't spin.
 pub fn Ticket.wait(self, time: Duration) -> Bool fails Problem uses Permits, tasks {
   claim before Permits.is_granted(used) { used == @entry.key and used.was_checked() }
-  claim if succeeds and result { Permits.is_granted(@entry.key) returned true }
+  claim if succeeds {
+    last Permits.is_granted(@entry.key) returned answer and answer == result
+  }
 
   key = @entry.key.checked()
   if key.decided.wait_until(time, () => Permits.is_granted(key)) { return true }
@@ -193,7 +196,7 @@ pub unique port type Pool {
       and every waiter in old @line.waiters { @line.serves(waiter) }
   }
 
-  // Whoever stops being a waiter is woken.
+  // Each waiter that's granted or refused is woken.
   claim every method except [leave] {
     every id, decided in old @to_wake { @to_wake.get(id) == decided or announce(decided) called }
   }
@@ -280,7 +283,14 @@ pub fn Pool.set_capacity(edit self, resource: Str, capacity: Int) fails Problem 
 }
 
 // Returns a resource's capacity and how much of it is held, or none if there's no such resource.
-pub fn Pool.usage(self, resource: Str) -> Usage? { @line.ledger.resources.get(resource) }
+pub fn Pool.usage(self, resource: Str) -> Usage? {
+  claim (result is not none) == @line.ledger.resources.has(resource)
+  claim if result is some(usage) {
+    usage.capacity == @line.ledger.capacity(resource) and usage.held == @line.ledger.held(resource)
+  }
+
+  @line.ledger.resources.get(resource)
+}
 
 internal fn Pool.ask(edit self, request: Request) -> Key fails Problem uses tasks {
   claim succeeds
@@ -295,6 +305,8 @@ internal fn Pool.ask(edit self, request: Request) -> Key fails Problem uses task
   claim if succeeds {
     result.pool == @identity and old @line.next_id <= result.id < @line.next_id
   }
+
+  claim if succeeds and @line.is_waiting(result.id) { @to_wake.get(result.id) == result.decided }
 
   id = @line.ask(request.name, bundles.of(request.bundle), request.allowance)
   key = Key { pool: @identity, id, decided: tasks.Notify.new() }
@@ -321,6 +333,13 @@ internal fn Pool.blockers(self, key: Key) -> List<Blocker> {
 }
 
 internal fn Pool.held_by(self, key: Key, resource: Str) -> Int {
+  claim result
+    == if @line.ledger.grants.get(key.id) is some(holder) {
+      amount_of(holder.bundle, resource)
+    } else {
+      0
+    }
+
   @line.ledger.held_by(key.id, resource)
 }
 
