@@ -20,5 +20,6 @@
 - Blockers are listed oldest first. They're all the holders of each resource that the waiter lacks, and all the earlier, competing waiters whose allowances have run out.
 - A ticket that a shrink has refused stays refused, even if the capacity grows again.
 - A task that's already canceled or past its deadline can't join the line, even for a bundle that's free.
+- A negative timeout counts as 0s.
 - If a grant is made just as the timeout ends, the caller gets either the grant or `:timed_out`. In the second case the bundle goes straight back.
 - Using or dropping a ticket or a grant under another `with Permits` than its own panics.

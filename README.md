@@ -56,18 +56,33 @@ Calls fail with a `permits.Problem`: `:timed_out`, `:canceled`, or one of `:too_
 - **A release takes time in proportion to the length of the line,** and so does the timeout of a request that can't be passed. On our machine, acquiring and releasing takes 0.3 µs with no line. Serving a line of 10,000 takes 2 s in all, and one of 50,000 takes a minute.
 
 ## What's proved
-These are proved of the line (core/line.stet), which makes every decision, for any sequence of calls:
-- A new grant never leaves more of any of its resources held than the capacity, and what counts as held is exactly the sum of the grants.
-- A waiter holds nothing. It stays in line until it gets its whole bundle, leaves, or is refused by a shrink below what it wants.
+These are proved of the pool, for any sequence of calls. A bundle here is the list that its caller wrote, with repeats added up.
+- A new grant never leaves more of any of its resources held than the capacity, and what counts as held is exactly the sum of the grants. Capacities are just what callers set them to.
+- The pool accepts a request unless an amount is negative or a total is more than the capacity. It keeps the request's name, bundle and allowance, under an id that it has never used before.
+- A waiter holds nothing. It stays in line until it gets its whole bundle, leaves, or is refused by a shrink below what it wants. That refusal names the resource that shrank, and stands until the ticket is dropped.
 - No waiter is passed by later, competing requests more often than its allowance.
 - A grant changes only when its own holder gives some back or releases it. A change of capacity never alters one.
 - A request waits only if some of its bundle isn't free, or is saved for an earlier waiter whose allowance has run out. The first in line is always waiting for something that's held.
-- Giving back more than a grant holds is refused, and changes nothing.
+- A waiter always has a blocker. Its blockers are exactly the holders of what it lacks and the earlier waiters that it may not pass, each once and oldest first, with their true names and amounts.
+- Giving back takes exactly that much from the grant, and giving back more than it holds is refused. A call that the pool refuses changes nothing, and a request that has ended never comes back.
+- Each waiter that's granted or refused is sent a wake in the same call, and none is decided twice.
+
+These are proved of the calls that you make:
+- `ask`, `acquire` and `give_back` hand the pool the request or the list that you wrote. `wait`, `held` and `blockers` return what the pool answered.
+- `acquire` and `collect` return a Grant only once the pool has said that it's granted.
+- A ticket or a grant is used or dropped in a pool only after that pool has said that it issued it.
 
 No sum or lookup in the package can panic either, apart from overflowing a 64-bit count.
 
 ## What's only tested
-- Turning a caller's list into a bundle, and the list of blockers. The blockers, and the order of grants, are compared with a slow model.
-- Everything about tasks (permits.stet): waking, timeouts, cancels, and releasing on a drop or a panic. Simulations race callers on several cores.
+The proofs are about one call at a time. They say nothing about time, or that a wait ever ends.
+- That a wake reaches the tasks that are waiting, and that timeouts and cancels end a wait when they should, and no sooner.
+- That `release`, a drop, a timeout, a panic or a memory limit gives up the request. What the pool then does is proved.
+- Which Problem a refused call fails with, apart from a shrink's.
+- The order in which waiters are granted when several fit, and that a blocker's amounts name each resource once.
+- That a pool tells its own tickets and grants from another's.
 
-Two things are checked at run time, by a panic: that a ticket or a grant is used under the pool that issued it, and that the pool decides each waiter only once.
+Both the line and the public calls are compared with a slow model, and simulations race callers on several cores.
+
+## What's checked at run time
+Using or dropping a ticket or a grant under another pool than its own panics.
