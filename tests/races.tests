@@ -125,6 +125,13 @@ test "callers on several cores share one allowance between them" {
   expect outcomes.count(outcome => outcome == :done) == allowance
 }
 
+test "a try that fits is granted, even while a larger one is being turned away" {
+  small = Request { name: "small", bundle: [("cpu", 1)], allowance: 0 }
+  _grant = permits.acquire(small, 0s)
+  outcomes = simulate(only: [], () => cores.map([3, 1], cpu => work(cpu, 0, 0, 0s)))
+  expect outcomes == [:timed_out, :done]
+}
+
 test "an endless stream of small requests doesn't starve a large one" {
   outcome = simulate(
     only: [],
