@@ -18,6 +18,7 @@ fn take_step(edit line: Line, edit model: Model, step: Step, name: Str) {
       model.requests.push(Request { id, name, amounts, allowance })
       expect model.settle() == if line.ledger.grants.has(id) { [id].list() } else { [] }
     }
+    :try_now(..) => {}  // The line has no such call.
     :give_back(pick, part) => if not model.requests.is_empty() {
       edit request = model.requests[Int(pick) % model.requests.size]
       id = request.id

@@ -15,6 +15,7 @@ pub type Amounts = [Small; 3]
 // A u8 picks one of the requests that haven't ended.
 pub type Step =
   | ask(Amounts, Allowance)
+  | try_now(Amounts, Allowance)  // It asks with a timeout of 0s.
   | give_back(u8, Amounts)
   | leave(u8)
   | resize(Resource, Capacity)
@@ -78,6 +79,13 @@ pub fn Model.blockers(self, request: Request) -> List<Blocker> {
   found
 }
 
+// Says why a request that can't wait would be refused, or returns none if it would be granted.
+pub fn Model.refusal_now(self, amounts: Amounts) -> Problem? {
+  if @refusal(amounts) is some(refusal) { return refusal }
+  latest = Request { id: Int.max_value(), name: "", amounts, allowance: 0 }
+  if @blockers(latest).is_empty() { none } else { :timed_out }
+}
+
 // Grants the oldest request that nobody blocks, until there's none. Returns their ids.
 pub fn Model.settle(edit self) -> List<Int> {
   var granted = List<Int>()
@@ -124,10 +132,11 @@ fn random_amounts(edit rng: random.Rng, limit: Small) -> Amounts {
 pub fn busy_steps(seed: u32) -> List<Step> {
   var rng = random.new(seed), steps = List<Step>()
   for _ in 0..100 {
-    steps.push(match rng.below(12) {
+    steps.push(match rng.below(14) {
       0..=5 => :ask(random_amounts(edit rng, 3), rng.below(4))
       6..=8 => :leave(u8(rng.below(6)))
       9..=10 => :give_back(u8(rng.below(6)), random_amounts(edit rng, 1))
+      11..=12 => :try_now(random_amounts(edit rng, 2), rng.below(4))
       else => :resize(rng.below(3), rng.below(7))
     })
   }

@@ -1,5 +1,6 @@
 // Compares the calls that users make with the slow model, through the public interface alone.
 
+import cores
 import permits { Grant, Permits, Pool, Problem, Ticket, Usage }
 import sim
 import tasks
@@ -55,6 +56,18 @@ fn Callers.take_step(edit self, edit model: Model, step: Step, name: Str) {
       model.requests.push(Request { id: ticket.id(), name, amounts, allowance })
       _ = model.settle()
       @tickets.push(ticket)
+    }
+    :try_now(amounts, allowance) => {
+      request = permits.Request { name, bundle: listed(amounts), allowance }
+      if model.refusal_now(amounts) is some(refusal) {
+        expect permits.acquire(request, 0s) fails problem and problem == refusal
+        return
+      }
+
+      grant = permits.acquire(request, 0s)
+      model.requests.push(Request { id: grant.id(), name, amounts, allowance })
+      expect model.settle() == [grant.id()]
+      @grants.push(grant)
     }
     :give_back(pick, part) => if not model.requests.is_empty() {
       edit request = model.requests[Int(pick) % model.requests.size]
@@ -132,4 +145,28 @@ test "the pool agrees with the model" (steps: Steps) { compare(steps) }
 
 test "the pool agrees with the model over a long, busy run" (seed: u32) {
   compare(busy_steps(seed))
+}
+
+// Asks again and again, without waiting, for some of each resource and for one that's never free.
+fn keep_trying(timeout: Duration) {
+  bundle = (names + ["taken"]).map(name => (copy name, 1))
+  hopeless = permits.Request { name: "hopeless", bundle, allowance: 0 }
+  loop {
+    for _ in 0..4 { expect permits.acquire(hopeless, timeout) fails _ }
+    if tasks.sleep(1s) is not :woke { return }
+  }
+}
+
+// The model isn't told of the hopeless callers, so whatever difference they made would show.
+test "tries that are turned away make no difference to anyone else" (seed: u32) {
+  timeout = each(0s, 0s - 1s)
+  Permits.add_resource("taken", 1)
+  _grant = permits.acquire(permits.Request { name: "", bundle: [("taken", 1)], allowance: 0 }, 0s)
+  simulate(
+    only: [],
+    () => tasks.cancel_when(
+      () => compare(busy_steps(seed)[..20]),
+      () => cores.each(2, _ => keep_trying(timeout)),
+    ),
+  )
 }
