@@ -21,5 +21,6 @@
 - A ticket that a shrink has refused stays refused, even if the capacity grows again.
 - A task that's already canceled or past its deadline can't join the line, even for a bundle that's free.
 - A negative timeout counts as 0s.
+- An `acquire` with 0s that's turned away holds nobody up. It lets other tasks run before it fails, so a loop of them doesn't starve the holders.
 - If a grant is made just as the timeout ends, the caller gets either the grant or `:timed_out`. In the second case the bundle goes straight back.
 - Using or dropping a ticket or a grant under another `with Permits` than its own panics.

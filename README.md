@@ -36,7 +36,7 @@ demo/main.stet is a whole program, which `stet run demo/main.stet` runs.
 
 | Call | What it does |
 |-|-|
-| `permits.acquire(request, timeout)` | Waits for the bundle, and returns a Grant. With `0s`, it only takes what it can have now |
+| `permits.acquire(request, timeout)` | Waits for the bundle, and returns a Grant. With `0s`, it only takes what it can have now, and never stands in line |
 | `permits.ask(request)` | Joins the line without waiting, and returns a Ticket |
 | `ticket.wait(time)` | Says whether the bundle was granted in that time, and keeps the place in line |
 | `ticket.collect(timeout)` | Returns the Grant, or leaves the line and fails |

@@ -65,19 +65,27 @@ fn leave(key: Key) {
 }
 
 // Waits until the whole bundle is granted. With a timeout of 0s it succeeds only if it needn't
-// wait.
+// wait, and never stands in line.
 pub fn acquire(request: Request, timeout: Duration) -> Grant fails Problem uses Permits, tasks {
   claim if succeeds {
     any Permits.ask(asked) returned key { asked == request and key == result.entry.key }
   }
 
+  claim before Permits.ask(_, may_wait) { may_wait == (timeout > 0s) }
   claim if succeeds { Permits.is_granted(result.entry.key) returned true }
 
-  ask(request).collect(timeout)
+  ticket = join(request, may_wait: timeout > 0s) catch :timed_out {
+    // A loop of tries has to let the holders run, or it would never end.
+    _ = tasks.sleep(0s)
+    fail Problem.timed_out
+  }
+
+  ticket.collect(timeout)
 }
 
 // Joins the line without waiting. Use this to learn who is in the way while you wait.
 pub fn ask(request: Request) -> Ticket fails Problem uses Permits, tasks {
+  claim before Permits.ask(_, may_wait) { may_wait }
   claim Permits.ask.calls.size <= 1
   claim Permits.ask called or fail_if_canceled failed _
   claim succeeds == Permits.ask returned _
@@ -85,9 +93,13 @@ pub fn ask(request: Request) -> Ticket fails Problem uses Permits, tasks {
     any Permits.ask(asked) returned key { asked == request and key == result.entry.key }
   }
 
+  join(request, may_wait: true)
+}
+
+fn join(request: Request, may_wait: Bool) -> Ticket fails Problem {
   // A task that can't use a grant mustn't spend other requests' allowances on one.
   fail_if_canceled()
-  Ticket { entry: Entry { key: Permits.ask(request) } }
+  Ticket { entry: Entry { key: Permits.ask(request, may_wait) } }
 }
 
 // Waits for at most `time`, and returns whether the bundle has been granted. The ticket keeps its
@@ -292,11 +304,15 @@ pub fn Pool.usage(self, resource: Str) -> Usage? {
   @line.ledger.resources.get(resource)
 }
 
-internal fn Pool.ask(edit self, request: Request) -> Key fails Problem uses tasks {
+internal fn Pool.ask(edit self, request: Request, may_wait: Bool) -> Key fails Problem uses tasks {
   claim succeeds
     == (is_well_formed(request.bundle) and every resource: Text {
       total_of(request.bundle, resource) <= (old @line.ledger).capacity(resource)
+        and (may_wait or (old @line).is_free(resource, total_of(request.bundle, resource)))
     })
+
+  // A request that can't wait is never in anyone's way, unless it has been granted.
+  claim if succeeds and not may_wait { @line.ledger.grants.has(result.id) }
 
   claim if succeeds {
     @serves(result.id, request) and adds_only(old @line, @line, result.id)
@@ -308,7 +324,7 @@ internal fn Pool.ask(edit self, request: Request) -> Key fails Problem uses task
 
   claim if succeeds and @line.is_waiting(result.id) { @to_wake.get(result.id) == result.decided }
 
-  id = @line.ask(request.name, bundles.of(request.bundle), request.allowance)
+  id = @line.ask(request.name, bundles.of(request.bundle), request.allowance, may_wait)
   key = Key { pool: @identity, id, decided: tasks.Notify.new() }
   if not @line.ledger.grants.has(id) { @to_wake[id] = key.decided }
   key

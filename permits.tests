@@ -85,6 +85,25 @@ test "a wait lasts exactly as long as its timeout" with Permits = Pool([("cpu", 
   expect Clock.monotonic() - start == max(timeout, 0s)
 }
 
+test "a loop of tries lets the holder run" with Permits = Pool([("cpu", 1)]) {
+  grant = acquire(cpus("ann", 1), 0s)
+  (got_it, _) = tasks.all(
+    () => {
+      for _ in 0..100 {
+        if is_free(1) { return true }
+      }
+
+      false
+    },
+    () => {
+      _ = tasks.sleep(0s)  // The loop has to be under way first.
+      grant.give_back([("cpu", 1)])
+    },
+  )
+
+  expect got_it
+}
+
 test "when a waiter times out, what was saved for it goes to the next"
     with Permits = Pool([("cpu", 2)]) {
   sim.set_max_delay(0ms)
@@ -262,7 +281,7 @@ test "a bad call is refused with its reason, and changes nothing"
 
 test "the pool remembers nothing of requests that have ended" {
   var pool = Pool([("cpu", 2)])
-  keys = [2, 1, 2, 1].map(amount => pool.ask(cpus("someone", amount)))
+  keys = [2, 1, 2, 1].map(amount => pool.ask(cpus("someone", amount), true))
   pool.set_capacity("cpu", 1)
   for _, key in reverse keys { pool.leave(key) }
   expect pool.to_wake.is_empty() and pool.refusals.is_empty()
@@ -307,7 +326,7 @@ test "a grant or a ticket that ends under another pool leaves a stranger's grant
 
   // Isolated work can't be given a grant to own, so it makes one from the other pool's key.
   var other = Pool([("cpu", 1)])
-  key = other.ask(cpus("ann", 1))
+  key = other.ask(cpus("ann", 1), true)
   expect key.id == stranger.id()
   expect tasks.isolated(() => match ending {
     :drop_grant => { _grant = Grant { entry: Entry { key } } }

@@ -108,9 +108,18 @@ pub fn Line.set_capacity(edit self, resource: Str, capacity: Int) -> Resized fai
   Resized { granted: @readmit(waiters), refused }
 }
 
-// Grants a request or puts it at the end of the line, and returns its id.
-pub fn Line.ask(edit self, name: Str, take bundle: Bundle, allowance: Count) -> Int fails Problem {
-  claim fails == any resource, amount in old bundle { amount > (old @ledger).capacity(resource) }
+// Grants a request or puts it at the end of the line, and returns its id. One that may not wait is
+// refused instead, since even a moment in line could hold up the requests behind it.
+pub fn Line.ask(
+  edit self,
+  name: Str,
+  take bundle: Bundle,
+  allowance: Count,
+  may_wait: Bool = true,
+) -> Int fails Problem {
+  claim succeeds
+    == (is_possible(old @ledger, old bundle) and (may_wait or (old self).has_free(old bundle)))
+  claim if succeeds and not may_wait { @ledger.grants.has(result) }
   claim if fails { identical(self, old self) }
   claim if succeeds {
     @serves(Waiter { id: result, name, bundle: old bundle, allowance })
@@ -128,6 +137,8 @@ pub fn Line.ask(edit self, name: Str, take bundle: Bundle, allowance: Count) -> 
     usage = @ledger.resources.get(resource) else fail Problem.unknown_resource(resource)
     if amount > usage.capacity { fail Problem.too_large(resource) }
   }
+
+  if not may_wait and @must_wait(bundle) { fail Problem.timed_out }
 
   id = @next_id
   @next_id += 1
@@ -181,6 +192,13 @@ pub fn Line.leave(edit self, id: Int) -> List<Int> {
   @readmit(waiters)
 }
 
+// Whether a request that's later than all the waiters would have to wait for this bundle.
+fn Line.must_wait(self, bundle: Bundle) -> Bool {
+  claim result == not @has_free(bundle)
+
+  not @ledger.fits(bundle) or bundle.any((resource, _) => @saved.has(resource))
+}
+
 // Grants a request that's later than all the waiters, or else puts it behind them. Returns whether
 // it was granted.
 fn Line.admit(edit self, take request: Waiter) -> Bool {
@@ -198,11 +216,12 @@ fn Line.admit(edit self, take request: Waiter) -> Bool {
   claim only_grants(old @ledger, @ledger)
   claim every id, _ in @ledger.grants { id == (old request).id or (old @ledger).grants.has(id) }
   claim @serves(old request) and result == @ledger.grants.has((old request).id)
+  claim result == (old self).has_free((old request).bundle)
   claim @waiters.size == old @waiters.size + Int(not result)
   claim every at, waiter in old @waiters { is_same_request(@waiters[at], waiter) }
   claim every waiter in @waiters { waiter.id <= (old request).id }
 
-  if not @ledger.fits(request.bundle) or request.bundle.any((resource, _) => @saved.has(resource)) {
+  if @must_wait(request.bundle) {
     save_if_due(edit @saved, request)
     @waiters.push(request)
     return false

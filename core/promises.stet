@@ -90,6 +90,17 @@ spec fn lacks_room(ledger: Ledger, bundle: Bundle) -> Bool {
   any resource, amount in bundle { ledger.held(resource) + amount > ledger.capacity(resource) }
 }
 
+// This much of the resource isn't held, and none of it is being saved for a waiter.
+pub spec fn Line.is_free(self, resource: Str, amount: Int) -> Bool {
+  amount == 0
+    or (@ledger.held(resource) + amount <= @ledger.capacity(resource)
+      and not is_saved(@waiters, resource))
+}
+
+spec fn Line.has_free(self, bundle: Bundle) -> Bool {
+  every resource, amount in bundle { @is_free(resource, amount) }
+}
+
 spec fn is_possible(ledger: Ledger, bundle: Bundle) -> Bool {
   every resource, amount in bundle { amount <= ledger.capacity(resource) }
 }

@@ -18,7 +18,14 @@ fn take_step(edit line: Line, edit model: Model, step: Step, name: Str) {
       model.requests.push(Request { id, name, amounts, allowance })
       expect model.settle() == if line.ledger.grants.has(id) { [id].list() } else { [] }
     }
-    :try_now(..) => {}  // The line has no such call.
+    :try_now(amounts, allowance) => if model.refusal_now(amounts) is some(refusal) {
+      expect line.ask(name, bundle_of(amounts), allowance, may_wait: false) fails problem
+        and problem == refusal
+    } else {
+      id = line.ask(name, bundle_of(amounts), allowance, may_wait: false)
+      model.requests.push(Request { id, name, amounts, allowance })
+      expect model.settle() == [id]
+    }
     :give_back(pick, part) => if not model.requests.is_empty() {
       edit request = model.requests[Int(pick) % model.requests.size]
       id = request.id
