@@ -53,7 +53,7 @@ Calls fail with a `permits.Problem`: `:timed_out`, `:canceled`, or one of `:too_
 - **Dropping a grant or a ticket releases it,** and so does a panic in the work that owns it. So keep it in a variable, since `_ = permits.acquire(…)` gives it straight back.
 - **Two requests compete if they want any of the same resource.** Others never delay each other, so one pool can serve a whole program. An allowance of 0 means that no later competitor goes first.
 - **Ask for all that you need in one bundle.** If you ask again while you hold a grant, you may be put behind a request that's waiting for that grant, until one of you times out.
-- **A release takes time in proportion to the length of the line,** and so does the timeout of a request that can't be passed. On our machine, acquiring and releasing takes 0.3 µs with no line. Serving a line of 10,000 takes 2 s in all, and one of 50,000 takes a minute.
+- **A call that affects a waiter takes time in proportion to the whole line,** and other callers wait for it. That goes for a release of what a waiter wants, a timeout, a change of capacity, and each grant that passes a waiter. A resource that nobody is waiting for is quick to use, however long the line is. On our machine, acquiring and releasing takes 0.3 µs with no line. Serving a line of 10,000 takes 2 s in all, and one of 50,000 takes a minute.
 
 ## What's proved
 These are proved of the pool, for any sequence of calls. A bundle here is the list that its caller wrote, with repeats added up.

@@ -48,7 +48,10 @@ pub fn Ledger.held(self, resource: Str) -> Count {
 }
 
 pub fn Ledger.has_room(self, resource: Str, amount: Int) -> Bool {
-  amount <= @capacity(resource) - @held(resource)
+  claim result == (@held(resource) + amount <= @capacity(resource))
+
+  usage = @resources.get(resource) else Usage { capacity: 0 }
+  amount <= usage.capacity - usage.held
 }
 
 pub fn Ledger.fits(self, bundle: Bundle) -> Bool {

@@ -15,6 +15,7 @@ pub type Line {
   pub readonly ledger: Ledger = Ledger(),
   pub readonly waiters: List<Waiter> = [],  // The oldest is first.
   saved: Set<Text> = Set(),  // The resources that are wanted by waiters who can't be passed.
+  wanted: Set<Text> = Set(),  // What the other waiters want, and perhaps what one that left did.
   pub readonly next_id: Int = 1,
 }
   // A waiter holds nothing.
@@ -27,6 +28,9 @@ pub type Line {
   claim every waiter in @waiters { waiter.passes == times_passed(@ledger, waiter) }
   claim every past in @ledger.history { past.0 < @next_id }
   claim every resource: Text { @saved.has(resource) == is_saved(@waiters, resource) }
+  claim every waiter in @waiters {
+    every resource, _ in waiter.bundle { @saved.has(resource) or @wanted.has(resource) }
+  }
 
   // Nobody waits without a reason, or for a bundle that could never be granted.
   claim every at, waiter in @waiters {
@@ -101,7 +105,7 @@ pub fn Line.set_capacity(edit self, resource: Str, capacity: Int) -> Resized fai
   if not @ledger.resources.has(resource) { fail Problem.unknown_resource(resource) }
   if capacity < 0 { fail Problem.negative_amount(resource) }
 
-  var waiters = take_waiters(edit @waiters, edit @saved)
+  var waiters = take_waiters(edit @waiters, edit @saved, edit @wanted)
   refused = waiters.filter(waiter => waiter.exceeds(resource, capacity)).map(waiter => waiter.id)
   waiters.retain(waiter => not waiter.exceeds(resource, capacity))
   @ledger.set_capacity(resource, capacity)
@@ -152,6 +156,7 @@ pub fn Line.give_back(edit self, id: Int, part: Bundle) -> List<Int> fails Probl
   claim fails == any resource, amount in part { amount > (old @ledger).held_by(id, resource) }
   claim if fails { identical(self, old self) }
   claim keeps_grants(old @ledger, @ledger, id)
+  claim @ledger.grants.has(id) == (old @ledger).grants.has(id)
   claim if succeeds and (old @ledger).grants.has(id) {
     every resource: Text {
       @ledger.held_by(id, resource)
@@ -161,8 +166,10 @@ pub fn Line.give_back(edit self, id: Int, part: Bundle) -> List<Int> fails Probl
 
   claim every waiter in old @waiters { @serves(waiter) }
 
+  may_be_wanted = @may_be_wanted(part)
   @ledger.give_back(id, part)
-  @readmit(take_waiters(edit @waiters, edit @saved))
+  if not may_be_wanted { return [] }
+  @readmit(take_waiters(edit @waiters, edit @saved, edit @wanted))
 }
 
 // Ends a request, whether it was waiting or granted, and does nothing if it has already ended. The
@@ -173,9 +180,11 @@ pub fn Line.leave(edit self, id: Int) -> List<Int> {
   claim keeps_grants(old @ledger, @ledger, id)
   claim every waiter in old @waiters { waiter.id == id or @serves(waiter) }
 
-  if @ledger.grants.has(id) {
+  if @ledger.grants.get(id) is some(holder) {
+    may_be_wanted = @may_be_wanted(holder.bundle)
     @ledger.release(id)
-    return @readmit(take_waiters(edit @waiters, edit @saved))
+    if not may_be_wanted { return [] }
+    return @readmit(take_waiters(edit @waiters, edit @saved, edit @wanted))
   }
 
   position = @waiters.find_where(waiter => waiter.id == id) else return []
@@ -187,7 +196,7 @@ pub fn Line.leave(edit self, id: Int) -> List<Int> {
     return []
   }
 
-  var waiters = take_waiters(edit @waiters, edit @saved)
+  var waiters = take_waiters(edit @waiters, edit @saved, edit @wanted)
   _ = waiters.remove(position)
   @readmit(waiters)
 }
@@ -197,6 +206,14 @@ fn Line.must_wait(self, bundle: Bundle) -> Bool {
   claim result == not @has_free(bundle)
 
   not @ledger.fits(bundle) or bundle.any((resource, _) => @saved.has(resource))
+}
+
+// If this is false, no waiter competes for the bundle, so it can be granted or taken back without a
+// look at the line.
+fn Line.may_be_wanted(self, bundle: Bundle) -> Bool {
+  claim result or every waiter in @waiters { not bundles.overlap(bundle, waiter.bundle) }
+
+  bundle.any((resource, _) => @saved.has(resource) or @wanted.has(resource))
 }
 
 // Grants a request that's later than all the waiters, or else puts it behind them. Returns whether
@@ -223,15 +240,13 @@ fn Line.admit(edit self, take request: Waiter) -> Bool {
 
   if @must_wait(request.bundle) {
     save_if_due(edit @saved, request)
+    if request.can_be_passed() { add_resources(edit @wanted, request.bundle) }
     @waiters.push(request)
     return false
   }
 
-  for edit waiter in @waiters {
-    if compete(request.bundle, waiter.bundle) {
-      waiter.passes += 1
-      save_if_due(edit @saved, waiter)
-    }
+  if @may_be_wanted(request.bundle) {
+    count_pass(edit @waiters, edit @saved, edit @wanted, request.bundle)
   }
 
   Waiter { id, name, bundle, .. } = take request
@@ -239,17 +254,70 @@ fn Line.admit(edit self, take request: Waiter) -> Bool {
   true
 }
 
+// Counts a grant of `bundle` against the allowance of each waiter that competes for it.
+fn count_pass(
+  edit waiters: List<Waiter>,
+  edit saved: Set<Text>,
+  edit wanted: Set<Text>,
+  bundle: Bundle,
+) {
+  proved require every waiter in waiters {
+    if bundles.overlap(bundle, waiter.bundle) { waiter.passes < waiter.allowance }
+  }
+
+  proved require every resource: Text { saved.has(resource) == is_saved(waiters, resource) }
+  claim waiters.size == old waiters.size
+  claim every at, waiter in old waiters {
+    is_same_request(waiters[at], waiter)
+      and waiters[at].passes == waiter.passes + Int(bundles.overlap(bundle, waiter.bundle))
+  }
+
+  claim every resource: Text { saved.has(resource) == is_saved(waiters, resource) }
+  claim every waiter in waiters {
+    every resource, _ in waiter.bundle { wanted.has(resource) == (old wanted).has(resource) }
+  }
+
+  var has_passed = false
+  for at, edit waiter in waiters {
+    invariant has_passed
+      or every i in 0..at { not bundles.overlap(bundle, (old waiters)[i].bundle) }
+
+    if compete(bundle, waiter.bundle) {
+      has_passed = true
+      waiter.passes += 1
+      save_if_due(edit saved, waiter)
+    }
+  }
+
+  // Those who wanted it have left, so the next grant needn't look for them again.
+  if not has_passed {
+    for resource, _ in bundle { _ = wanted.swap_remove(resource) }
+  }
+}
+
 fn save_if_due(edit saved: Set<Text>, waiter: Waiter) {
   claim every resource: Text {
     saved.has(resource) == ((old saved).has(resource) or waiter.saves(resource))
   }
 
-  if waiter.can_be_passed() { return }
-  for resource, _ in waiter.bundle { saved.add(resource) }
+  if not waiter.can_be_passed() { add_resources(edit saved, waiter.bundle) }
 }
 
-fn take_waiters(edit waiters: List<Waiter>, edit saved: Set<Text>) -> List<Waiter> {
+fn add_resources(edit resources: Set<Text>, bundle: Bundle) {
+  claim every resource: Text {
+    resources.has(resource) == ((old resources).has(resource) or bundle.has(resource))
+  }
+
+  for resource, _ in bundle { resources.add(resource) }
+}
+
+fn take_waiters(
+  edit waiters: List<Waiter>,
+  edit saved: Set<Text>,
+  edit wanted: Set<Text>,
+) -> List<Waiter> {
   saved.clear()
+  wanted.clear()
   replace(edit waiters, [])
 }
 

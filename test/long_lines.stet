@@ -9,7 +9,7 @@ const count = 5000
 const most_slowdown = 20
 
 // Each of these is done `count` times, or to that many waiters at once.
-type Job = acquire | release | give_back | refused_try | grant_waiters
+type Job = acquire | acquire_after_timeout | release | give_back | refused_try | grant_waiters
 
 fn request(resource: Str, amount: Int, allowance: Size = 5) -> Request {
   Request { name: "someone", bundle: [(resource, amount)], allowance }
@@ -30,6 +30,12 @@ fn time_job(job: Job) -> Duration {
     :acquire => {
       var tickets = List<Ticket>()
       timed(() => { tickets = line_up(count, request("cpu", 1)) })
+    }
+    :acquire_after_timeout => {
+      _grant = permits.acquire(request("cpu", 1), 0s)
+      _ = permits.ask(request("cpu", count)).wait(0s)
+      var tickets = List<Ticket>()
+      timed(() => { tickets = line_up(count - 1, request("cpu", 1)) })
     }
     :release => {
       var grants = List.filled_by(count, _ => permits.acquire(request("cpu", 1), 0s))
