@@ -73,6 +73,9 @@ pub fn acquire(request: Request, timeout: Duration) -> Grant fails Problem uses 
 
   claim before Permits.ask(_, may_wait) { may_wait == (timeout > 0s) }
   claim if succeeds { Permits.is_granted(result.entry.key) returned true }
+  claim if fails {
+    fail_if_canceled failed _ or Permits.ask failed _ or Ticket.collect failed _
+  }
 
   ticket = join(request, may_wait: timeout > 0s) catch :timed_out {
     // A loop of tries has to let the holders run, or it would never end.
@@ -110,6 +113,8 @@ pub fn Ticket.wait(self, time: Duration) -> Bool fails Problem uses Permits, tas
     last Permits.is_granted(@entry.key) returned answer and answer == result
   }
 
+  claim if fails { Permits.is_granted failed _ or fail_if_canceled failed _ }
+
   key = @entry.key.checked()
   if key.decided.wait_until(time, () => Permits.is_granted(key)) { return true }
   fail_if_canceled()
@@ -121,6 +126,8 @@ pub fn Ticket.collect(take self, timeout: Duration) -> Grant fails Problem uses 
   claim if succeeds {
     result.entry.key == (old self).entry.key and Permits.is_granted(result.entry.key) returned true
   }
+
+  claim if fails { Ticket.wait failed _ or Ticket.wait returned false }
 
   if not @wait(timeout) { fail Problem.timed_out }
   Ticket { entry } = take self
@@ -372,6 +379,7 @@ internal fn Pool.give_back(edit self, key: Key, part: [(Text, Int)]) fails Probl
   }
 
   claim keeps_grants(old @line.ledger, @line.ledger, key.id)
+  claim @line.ledger.grants.get(key.id)?.name == (old @line.ledger).grants.get(key.id)?.name
 
   wake(edit @to_wake, @line.give_back(key.id, bundles.of(part)))
 }

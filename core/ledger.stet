@@ -91,7 +91,7 @@ pub fn Ledger.grant(edit self, id: Int, take holder: Holder) {
 pub fn Ledger.give_back(edit self, id: Int, part: Bundle) fails Problem {
   claim fails == any resource, amount in part { amount > (old self).held_by(id, resource) }
   claim if fails { identical(self, old self) }
-  claim @grants.has(id) == (old @grants).has(id) and identical(@history, old @history)
+  claim @grants.get(id)?.name == (old @grants).get(id)?.name and identical(@history, old @history)
   claim every other: Int {
     other == id or identical(@grants.get(other), (old @grants).get(other))
   }

@@ -156,7 +156,7 @@ pub fn Line.give_back(edit self, id: Int, part: Bundle) -> List<Int> fails Probl
   claim fails == any resource, amount in part { amount > (old @ledger).held_by(id, resource) }
   claim if fails { identical(self, old self) }
   claim keeps_grants(old @ledger, @ledger, id)
-  claim @ledger.grants.has(id) == (old @ledger).grants.has(id)
+  claim @ledger.grants.get(id)?.name == (old @ledger).grants.get(id)?.name
   claim if succeeds and (old @ledger).grants.has(id) {
     every resource: Text {
       @ledger.held_by(id, resource)
