@@ -51,14 +51,15 @@ demo/main.stet is a whole program, which `stet run demo/main.stet` runs.
 Calls fail with a `permits.Problem`: `:timed_out`, `:canceled`, or one of `:too_large`, `:unknown_resource`, `:duplicate_resource`, `:negative_amount` and `:not_held`, which name the resource.
 
 - **Dropping a grant or a ticket releases it,** and so does a panic in the work that owns it. So keep it in a variable, since `_ = permits.acquire(…)` gives it straight back.
-- **Two requests compete if they want any of the same resource.** Others never delay each other, so one pool can serve a whole program. An allowance of 0 means that no later competitor goes first.
+- **Two requests compete if they want any of the same resource.** Only a competitor can block a request, though it may be waiting for something else itself. An allowance of 0 means that no later competitor goes first.
 - **Ask for all that you need in one bundle.** If you ask again while you hold a grant, you may be put behind a request that's waiting for that grant, until one of you times out.
 - **A call that affects a waiter takes time in proportion to the whole line,** and other callers wait for it. That goes for a release of what a waiter wants, a timeout, a change of capacity, and each grant that passes a waiter. A resource that nobody is waiting for is quick to use, however long the line is. On our machine, acquiring and releasing takes 0.3 µs with no line. Serving a line of 10,000 takes 2 s in all, and one of 50,000 takes a minute.
 
 ## What's proved
 These are proved of the pool, for any sequence of calls. A bundle here is the list that its caller wrote, with repeats added up.
 - A new grant never leaves more of any of its resources held than the capacity, and what counts as held is exactly the sum of the grants. Capacities are just what callers set them to.
-- The pool accepts a request unless an amount is negative or a total is more than the capacity. It keeps the request's name, bundle and allowance, under an id that it has never used before.
+- The pool accepts a request that can wait, unless an amount is negative or a total is more than the capacity. It keeps the request's name, bundle and allowance, under an id that it has never used before.
+- A request with a timeout of 0s never stands in line. The pool grants it if its bundle is free and isn't saved for a waiter, and otherwise refuses it.
 - A waiter holds nothing. It stays in line until it gets its whole bundle, leaves, or is refused by a shrink below what it wants. That refusal names the resource that shrank, and stands until the ticket is dropped.
 - No waiter is passed by later, competing requests more often than its allowance.
 - A grant changes only when its own holder gives some back or releases it. A change of capacity never alters one.
@@ -70,6 +71,7 @@ These are proved of the pool, for any sequence of calls. A bundle here is the li
 These are proved of the calls that you make:
 - `ask`, `acquire` and `give_back` hand the pool the request or the list that you wrote. `wait`, `held` and `blockers` return what the pool answered.
 - `acquire` and `collect` return a Grant only once the pool has said that it's granted.
+- `acquire`, `collect` and `wait` fail only if the pool refused the request, a wait ended without the grant, or the task was found to be canceled or late.
 - A ticket or a grant is used or dropped in a pool only after that pool has said that it issued it.
 
 No sum or lookup in the package can panic either, apart from overflowing a 64-bit count.
@@ -80,6 +82,7 @@ The proofs are about one call at a time. They say nothing about time, or that a 
 - That `release`, a drop, a timeout, a panic or a memory limit gives up the request. What the pool then does is proved.
 - Which Problem a refused call fails with, apart from a shrink's.
 - The order in which waiters are granted when several fit, and that a blocker's amounts name each resource once.
+- That a resource that nobody is waiting for stays quick to use beside a long line.
 - That a pool tells its own tickets and grants from another's.
 
 Both the line and the public calls are compared with a slow model, and simulations race callers on several cores.
