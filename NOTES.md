@@ -4,6 +4,9 @@
 - **What does "grants never exceed current capacity" mean just after a shrink?** It can't hold of the grants that were already made, since those are never revoked. We take it to be about new grants: more than the capacity may be held for a while, and none of that resource is granted until enough has come back.
 - **Which requests compete?** We take it to be any two that name the same resource, even one that's plentiful. So once an allowance has run out, later requests wait even for units that the passed request doesn't need. Letting them have the surplus would use the resources better, but they would be passing it.
 - **What becomes of a request that's larger than the capacity?** We refuse it: at once if it's new, or at the shrink if it was waiting. If it stayed, resources would be saved for a bundle that can't be granted. The cost is that shrinking to 0 turns waiters away, and so can't serve as a pause.
+- **How long can a line get?** We take it to be a few thousand at most. All resources share one line, and serving it takes time in the square of its length. A line for each resource would be faster, but needs a new core and new proofs. REVIEWS.md has timings.
+- **May a holder ask for more?** We let it, but it can be put behind a request that's waiting for its first grant. With no timeouts, both wait forever. Letting it pass would exceed that request's allowance, and to refuse it, the pool would have to know who is asking.
+- **Should a grant work under another pool's `with Permits`?** We panic, so code that has a pool of its own can't use or drop its caller's grants there. The alternative is for each grant to carry its pool.
 
 ## Rules that must always hold
 1. I'm never granted a resource if that would put more of it in use than its capacity.
