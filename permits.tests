@@ -197,6 +197,41 @@ test "a ticket keeps its place between waits, and names its blockers"
   expect grant.held("cpu") == 3 and small.blockers().map(blocker => blocker.id) == [grant.id()]
 }
 
+fn described(ticket: Ticket) -> List<Text> { ticket.blockers().map(blocker => "{blocker}") }
+
+test "a waiter for two resources holds up the line for each"
+    with Permits = Pool([("cpu", 1), ("disk", 1)]) {
+  both = Request { name: "ann", bundle: [("cpu", 1), ("disk", 1)], allowance: 0 }
+  ann = acquire(both, 0s)
+  bo = ask(Request { name: "bo", bundle: [("disk", 1)], allowance: 0 })
+  cy = ask(Request { ..both, name: "cy" })
+  di = ask(cpus("di", 1))
+  ann.release()
+  expect bo.wait(0s) and not cy.wait(0s) and not di.wait(0s)
+  expect described(cy) == ["bo holds 1 disk"] and described(di) == ["cy goes first for 1 cpu"]
+
+  _ = take cy
+  expect di.wait(0s)
+}
+
+test "waiters for one bundle pass a larger one only until its allowance runs out"
+    with Permits = Pool([("cpu", 3)]) {
+  ann = acquire(cpus("ann", 3), 0s)
+  big = ask(cpus("big", 3, 2))
+  s1 = ask(cpus("s1", 1))
+  s2 = ask(cpus("s2", 1))
+  s3 = ask(cpus("s3", 1))
+  ann.give_back([("cpu", 2)])
+  expect s1.wait(0s) and s2.wait(0s) and not s3.wait(0s)
+
+  s1.collect(0s).release()
+  expect not s3.wait(0s) and described(s3) == ["big goes first for 3 cpu"]
+
+  ann.release()
+  s2.collect(0s).release()
+  expect big.wait(0s) and not s3.wait(0s)
+}
+
 test "dropping a ticket frees a bundle that was never collected" with Permits = Pool([("cpu", 1)]) {
   ann = acquire(cpus("ann", 1), 0s)
   ticket = ask(cpus("bo", 1))
