@@ -1,6 +1,7 @@
-// Times calls for cpu in a pool where a long line is waiting for gpu, and in one where nobody is.
+// Times calls for cpu in a pool where a long line is waiting for other things, and in one where
+// nobody is.
 
-import permits { Permits, Pool, Request, Ticket }
+import permits { Grant, Permits, Pool, Request, Ticket }
 
 const line_size = 10_000
 const count = 5000
@@ -9,7 +10,21 @@ const count = 5000
 const most_slowdown = 20
 
 // Each of these is done `count` times, or to that many waiters at once.
-type Job = acquire | acquire_after_timeout | release | give_back | refused_try | grant_waiters
+type Job =
+  | acquire
+  | acquire_after_timeout
+  | release
+  | give_back
+  | refused_try
+  | grant_waiters
+  | hand_over
+  | give_back_to_waiter
+  | pass_waiter
+  | join_and_leave
+  | leave_for_next
+
+// What those in the other line want.
+type Others = one_bundle | different_amounts | different_resources
 
 fn request(resource: Str, amount: Int, allowance: Size = 5) -> Request {
   Request { name: "someone", bundle: [(resource, amount)], allowance }
@@ -58,33 +73,90 @@ fn time_job(job: Job) -> Duration {
       _line = line_up(count, request("cpu", 1))
       timed(() => grant.give_back([("cpu", count)]))
     }
+    :hand_over => timed(
+      () => for _ in 0..count {
+        grant = permits.acquire(request("cpu", count), 0s)
+        ticket = permits.ask(request("cpu", count))
+        grant.release()
+        ticket.collect(0s).release()
+      }
+    )
+    :give_back_to_waiter => {
+      grant = permits.acquire(request("cpu", count), 0s)
+      var grants = List<Grant>()
+      timed(
+        () => for _ in 0..count {
+          ticket = permits.ask(request("cpu", 1))
+          grant.give_back([("cpu", 1)])
+          grants.push(ticket.collect(0s))
+        }
+      )
+    }
+    :pass_waiter => {
+      _grant = permits.acquire(request("cpu", 1), 0s)
+      _large = permits.ask(request("cpu", count, allowance: count))
+      timed(() => for _ in 0..count { permits.acquire(request("cpu", 1), 0s).release() })
+    }
+    :join_and_leave => {
+      _grant = permits.acquire(request("cpu", count), 0s)
+      timed(
+        () => for at in 0..count { _ticket = permits.ask(request("cpu", 1, allowance: at % 2)) }
+      )
+    }
+    :leave_for_next => {
+      _grant = permits.acquire(request("cpu", 1), 0s)
+      timed(
+        () => for _ in 0..count {
+          large = permits.ask(request("cpu", count, allowance: 0))
+          small = permits.ask(request("cpu", 1))
+          _ = take large
+          small.collect(0s).release()
+        }
+      )
+    }
   }
 }
 
-// Takes the best of several runs, since the machine may be busy with something else during one.
-fn best_time(job: Job, gpu_waiters: Size, allowance: Size) -> Duration {
-  var best = forever
-  for _ in 0..5 {
-    with Permits = Pool([("gpu", 1), ("cpu", count)]) {
-      _gpu = permits.acquire(request("gpu", 1), 0s)
-      _line = line_up(gpu_waiters, request("gpu", 1, allowance))
-      best = min(best, time_job(job))
-
-      // Unlike its waiters' leaving one by one, this ends the line in a single step.
-      Permits.set_capacity("gpu", 0)
+fn other_request(others: Others, at: Size, allowance: Size) -> Request {
+  match others {
+    :one_bundle => request("gpu", 1, allowance)
+    :different_amounts => request("gpu", 1 + at, allowance)
+    :different_resources => {
+      Permits.add_resource("file {at}", 1)
+      Request { name: "someone", bundle: [("gpu", 1), ("file {at}", 1)], allowance }
     }
   }
+}
 
-  best
+// Returns each job's time. It takes the best of several runs, since the machine may be busy with
+// something else during one.
+fn best_times(others: Others, size: Size, allowance: Size) -> List<Duration> {
+  with Permits = Pool([("gpu", line_size), ("cpu", count)]) {
+    _gpu = permits.acquire(request("gpu", line_size), 0s)
+    _line = List.filled_by(size, at => permits.ask(other_request(others, at, allowance)))
+    times = Job.all.map(job => {
+      var best = forever
+      for _ in 0..5 { best = min(best, time_job(job)) }
+      best
+    })
+
+    // Unlike its waiters' leaving one by one, this ends the line in a single step.
+    Permits.set_capacity("gpu", 0)
+    times
+  }
 }
 
 fn main() -> u8 {
   var code: u8 = 0
-  for job in Job.all {
-    alone = best_time(job, 0, 0)
-    beside_line = max(best_time(job, line_size, 0), best_time(job, line_size, 5))
-    Console.print("{job.name}: {alone} alone, and {beside_line} beside the line")
-    if beside_line > alone * most_slowdown { code = 1 }
+  alone = best_times(:one_bundle, 0, 0)
+  beside_lines = Others.all.flat_map(others => [
+    best_times(others, line_size, 0),
+    best_times(others, line_size, 5),
+  ])
+  for at, job in Job.all {
+    worst = beside_lines.map(times => times[at]).max() else panic("there are several lines")
+    Console.print("{job.name}: {alone[at]} alone, and up to {worst} beside a line")
+    if worst > alone[at] * most_slowdown { code = 1 }
   }
 
   code
