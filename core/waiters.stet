@@ -1,0 +1,158 @@
+// Keeps those who are waiting, filed by what they want, so that a question about one resource never
+// involves the waiters for another.
+
+import ./bundles { Bundle, Count }
+import ./index { Index }
+import ./ledger { Ledger }
+
+// Ids go up in order of arrival. `passes` counts the later, competing requests that have been
+// granted while this one waited.
+pub data Waiter { id: Int, name: Text, bundle: Bundle, allowance: Count, passes: Count = 0 }
+
+pub type Waiters {
+  pub readonly by_id: Map<Int, Waiter> = Map(),
+  wanting: Index<Text> = Index.new(),  // Each waiter, under each of its resources.
+  saving: Index<Text> = Index.new(),   // The same for just those who can't be passed.
+}
+  claim every id, waiter in @by_id { waiter.id == id }
+  claim every resource: Text {
+    every id: Int {
+      @wanting.has(resource, id) == (@by_id.get(id) is some(waiter) and waiter.bundle.has(resource))
+    }
+  }
+  claim every resource: Text {
+    every id: Int {
+      @saving.has(resource, id) == (@by_id.get(id) is some(waiter) and waiter.saves(resource))
+    }
+  }
+
+pub spec fn Waiter.saves(self, resource: Str) -> Bool {
+  @passes >= @allowance and @bundle.has(resource)
+}
+
+pub spec fn is_same_request(a: Waiter, b: Waiter) -> Bool {
+  a.id == b.id and a.name == b.name and identical(a.bundle, b.bundle) and a.allowance == b.allowance
+}
+
+// Some of the bundle isn't free, or is being saved for a waiter that's earlier than `id`.
+pub spec fn Waiters.is_blocked(self, ledger: Ledger, id: Int, bundle: Bundle) -> Bool {
+  any resource, amount in bundle {
+    ledger.held(resource) + amount > ledger.capacity(resource)
+      or any _, earlier in @by_id { earlier.id < id and earlier.saves(resource) }
+  }
+}
+
+pub fn Waiter.can_be_passed(self) -> Bool { @passes < @allowance }
+
+pub fn Waiters.new() -> Waiters {
+  claim result.by_id.is_empty()
+
+  Waiters {}
+}
+
+pub fn Waiters.add(edit self, take waiter: Waiter) {
+  proved require not @by_id.has(waiter.id)
+  claim every id: Int {
+    identical(
+      @by_id.get(id),
+      if id == (old waiter).id { some(old waiter) } else { (old @by_id).get(id) },
+    )
+  }
+
+  id = waiter.id
+  file(edit @wanting, waiter.bundle, id)
+  if not waiter.can_be_passed() { file(edit @saving, waiter.bundle, id) }
+  @by_id[id] = waiter
+}
+
+pub fn Waiters.remove(edit self, id: Int) -> Waiter {
+  proved require @by_id.has(id)
+  claim identical(result, (old @by_id)[id]) and not @by_id.has(id)
+  claim every other: Int {
+    other == id or identical(@by_id.get(other), (old @by_id).get(other))
+  }
+
+  waiter = @by_id.swap_remove(id) else never
+  unfile(edit @wanting, waiter.bundle, id)
+  if not waiter.can_be_passed() { unfile(edit @saving, waiter.bundle, id) }
+  waiter
+}
+
+pub fn Waiters.anyone_wants(self, resource: Text) -> Bool {
+  claim result == any _, waiter in @by_id { waiter.bundle.has(resource) }
+
+  @wanting.oldest(resource) is not none
+}
+
+// Whether the request with this id has to wait for this bundle.
+pub fn Waiters.must_wait(self, ledger: Ledger, id: Int, bundle: Bundle) -> Bool {
+  claim result == @is_blocked(ledger, id, bundle)
+
+  not ledger.fits(bundle)
+    or bundle.any((resource, _) => @saving.oldest(resource) is some(saver) and saver < id)
+}
+
+// Returns the oldest waiter for the resource that could be granted now. The caller knows that there
+// is none before `start`.
+pub fn Waiters.next_ready(self, ledger: Ledger, resource: Text, start: Int) -> Int? {
+  proved require every id, waiter in @by_id {
+    id >= start or @is_blocked(ledger, id, waiter.bundle)
+  }
+
+  claim if result is some(id) {
+    @by_id.get(id) is some(waiter)
+      and waiter.bundle.has(resource)
+      and not @is_blocked(ledger, id, waiter.bundle)
+  }
+
+  claim every id, waiter in @by_id {
+    if waiter.bundle.has(resource) and not @is_blocked(ledger, id, waiter.bundle) {
+      result is some(oldest) and oldest <= id
+    }
+  }
+
+  @wanting.find(resource, start, id => not @must_wait(ledger, id, @by_id[id].bundle))
+}
+
+// Counts a grant against the allowance of each earlier waiter that competes for its bundle.
+pub fn Waiters.count_pass(edit self, granted: Int, bundle: Bundle) {
+  proved require every id, waiter in @by_id {
+    if id < granted and bundles.overlap(bundle, waiter.bundle) { waiter.passes < waiter.allowance }
+  }
+
+  claim every id: Int { @by_id.has(id) == (old @by_id).has(id) }
+  claim every id, waiter in old @by_id {
+    is_same_request(@by_id[id], waiter)
+      and @by_id[id].passes
+        == waiter.passes + Int(id < granted and bundles.overlap(bundle, waiter.bundle))
+  }
+
+  var passed = Set<Int>()
+  for resource, _ in bundle { passed.extend(@wanting.before(resource, granted)) }
+  for id in passed {
+    edit waiter = @by_id[id]
+    waiter.passes += 1
+    if not waiter.can_be_passed() { file(edit @saving, waiter.bundle, id) }
+  }
+}
+
+fn file(edit index: Index<Text>, bundle: Bundle, id: Int) {
+  claim every resource: Text {
+    every i: Int {
+      index.has(resource, i) == ((old index).has(resource, i) or (i == id and bundle.has(resource)))
+    }
+  }
+
+  for resource, _ in bundle { index.add(resource, id) }
+}
+
+fn unfile(edit index: Index<Text>, bundle: Bundle, id: Int) {
+  claim every resource: Text {
+    every i: Int {
+      index.has(resource, i)
+        == ((old index).has(resource, i) and not (i == id and bundle.has(resource)))
+    }
+  }
+
+  for resource, _ in bundle { index.remove(resource, id) }
+}

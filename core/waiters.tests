@@ -1,0 +1,47 @@
+const cpu: Text = "cpu"
+const ram: Text = "ram"
+
+fn ledger_with(cpus: Count) -> Ledger {
+  var ledger = Ledger()
+  ledger.set_capacity(cpu, cpus)
+  ledger.set_capacity(ram, 9)
+  ledger
+}
+
+// Each has its cpu, its ram and its allowance. Their ids count from 1.
+fn waiting(requests: [(Int, Int, Count)]) -> Waiters {
+  var waiters = Waiters()
+  for at, (cpus, rams, allowance) in requests {
+    bundle = bundles.of([("cpu", cpus), ("ram", rams)])
+    waiters.add(Waiter { id: at + 1, name: "someone", bundle, allowance })
+  }
+
+  waiters
+}
+
+test "the next that's ready fits, and isn't behind one that can't be passed" {
+  var waiters = waiting([(3, 0, 1), (2, 1, 0), (1, 0, 0), (0, 1, 0)])
+  expect waiters.next_ready(ledger_with(3), cpu, 0) == 1
+  expect waiters.next_ready(ledger_with(2), cpu, 0) == 2
+  expect waiters.next_ready(ledger_with(1), cpu, 0) is none
+  expect waiters.next_ready(ledger_with(1), ram, 0) is none
+
+  expect waiters.remove(2).id == 2
+  expect waiters.next_ready(ledger_with(1), cpu, 0) == 3
+  expect waiters.next_ready(ledger_with(1), ram, 0) == 4
+}
+
+test "a grant passes each earlier competitor once, however many resources they share" {
+  var waiters = waiting([(2, 1, 2), (0, 1, 1), (2, 0, 5), (2, 1, 0)])
+  _ = waiters.remove(3)
+  waiters.count_pass(3, bundles.of([("cpu", 1), ("ram", 1)]))
+  expect [1, 2, 4].map(id => Int(waiters.by_id[id].passes)) == [1, 1, 0]
+  expect waiters.must_wait(ledger_with(1), 3, bundles.of([("ram", 1)]))
+  expect not waiters.must_wait(ledger_with(1), 3, bundles.of([("cpu", 1)]))
+}
+
+test "nobody wants a resource once its last waiter has gone" {
+  var waiters = waiting([(1, 1, 0), (1, 0, 0)])
+  _ = waiters.remove(1)
+  expect waiters.anyone_wants(cpu) and not waiters.anyone_wants(ram)
+}
