@@ -212,7 +212,7 @@ pub unique port type Pool {
   }
   claim every method except [set_capacity, leave] {
     identical(@refusals, old @refusals)
-      and every waiter in old @line.waiters { @line.serves(waiter) }
+      and every _, waiter in old @line.waiters.by_id { @line.serves(waiter) }
   }
 
   // Each waiter that's granted or refused is woken.
@@ -225,12 +225,10 @@ spec fn Pool.serves(self, id: Int, request: Request) -> Bool {
   if @line.ledger.grants.get(id) is some(holder) {
     holder.name == request.name and adds_up_to(request.bundle, holder.bundle)
   } else {
-    any waiter in @line.waiters {
-      waiter.id == id
-        and waiter.name == request.name
-        and waiter.allowance == request.allowance
-        and adds_up_to(request.bundle, waiter.bundle)
-    }
+    @line.waiters.by_id.get(id) is some(waiter)
+      and waiter.name == request.name
+      and waiter.allowance == request.allowance
+      and adds_up_to(request.bundle, waiter.bundle)
   }
 }
 
@@ -286,7 +284,7 @@ pub fn Pool.set_capacity(edit self, resource: Str, capacity: Int) fails Problem 
   claim keeps_capacities(old @line.ledger, @line.ledger, resource)
   claim every id, problem in old @refusals { @refusals.get(id) == problem }
   claim if succeeds {
-    every waiter in old @line.waiters {
+    every _, waiter in old @line.waiters.by_id {
       if amount_of(waiter.bundle, resource) > capacity {
         @refusals.get(waiter.id) is some(:too_large(named)) and named == resource
       } else {
@@ -386,7 +384,7 @@ internal fn Pool.give_back(edit self, key: Key, part: [(Text, Int)]) fails Probl
 
 internal fn Pool.leave(edit self, key: Key) uses tasks {
   claim not @line.knows(key.id) and keeps_grants(old @line.ledger, @line.ledger, key.id)
-  claim every waiter in old @line.waiters { waiter.id == key.id or @line.serves(waiter) }
+  claim every _, waiter in old @line.waiters.by_id { waiter.id == key.id or @line.serves(waiter) }
   claim every id: Int {
     @refusals.get(id) == if id == key.id { none } else { (old @refusals).get(id) }
   }

@@ -320,7 +320,7 @@ test "the pool remembers nothing of requests that have ended" {
   pool.set_capacity("cpu", 1)
   for _, key in reverse keys { pool.leave(key) }
   expect pool.to_wake.is_empty() and pool.refusals.is_empty()
-  expect pool.line.waiters.is_empty() and pool.line.ledger.grants.is_empty()
+  expect pool.line.waiters.by_id.is_empty() and pool.line.ledger.grants.is_empty()
 }
 
 const wrong_pool = "a ticket or a grant was used under another pool"

@@ -4,7 +4,8 @@ part blocking
 
 import ./bundles { Bundle }
 import ./ledger
-import ./line { Line, Waiter }
+import ./line { Line }
+import ./waiters { Waiter }
 
 pub type Reason =
   | holds       // It holds resources that the waiter can't get enough of.
@@ -32,11 +33,11 @@ pub fn of(line: Line, id: Int) -> List<Blocker> {
   // A waiter is always blocked by somebody.
   claim result.is_empty() == not line.is_waiting(id)
 
-  position = line.waiters.find_where(waiter => waiter.id == id) else return []
-  var found = holders_in_the_way(line, line.waiters[position])
-  add_earlier_waiters(edit found, line, position)
+  waiter = line.waiters.by_id.get(id) else return []
+  var found = holders_in_the_way(line, waiter)
+  add_earlier_waiters(edit found, line, waiter)
   found.sort_by_int(blocker => blocker.id)
-  proof somebody_blocks(line, position, found)
+  proof somebody_blocks(line, id, found)
   found
 }
 
@@ -65,25 +66,20 @@ fn holders_in_the_way(line: Line, waiter: Waiter) -> List<Blocker> {
   found
 }
 
-fn add_earlier_waiters(edit found: List<Blocker>, line: Line, position: Size) {
-  require position < line.waiters.size
+fn add_earlier_waiters(edit found: List<Blocker>, line: Line, waiter: Waiter) {
   proved require has_no_repeats(found)
     and every holder in found { line.ledger.grants.has(holder.id) }
-  spec waiter = line.waiters[position]
   claim (old found).is_prefix_of(found)
   claim every at in (old found).size..found.size { is_in_the_way(line, waiter, found[at]) }
   claim has_all_waiters(line, waiter, found) and has_no_repeats(found)
 
-  wanted = line.waiters[position].bundle
-  for at, earlier in line.waiters[..position] {
-    invariant has_no_repeats(found) and every blocker in found {
-      line.ledger.grants.has(blocker.id) or blocker.id < line.waiters[at].id
-    }
+  for id, earlier in line.waiters.by_id {
+    invariant has_no_repeats(found) and every blocker in found { not _rest.has(blocker.id) }
 
-    if earlier.can_be_passed() { continue }
-    amounts = overlap(earlier.bundle, wanted)
+    if id >= waiter.id or earlier.can_be_passed() { continue }
+    amounts = overlap(earlier.bundle, waiter.bundle)
     if amounts.is_empty() { continue }
-    found.push(Blocker { id: earlier.id, name: earlier.name, reason: :goes_first, amounts })
+    found.push(Blocker { id, name: earlier.name, reason: :goes_first, amounts })
   }
 }
 

@@ -42,7 +42,7 @@ spec fn is_in_the_way(line: Line, waiter: Waiter, blocker: Blocker) -> Bool {
     :holds => line.ledger.grants.get(blocker.id) is some(holder)
       and holder.name == blocker.name
       and has_true_amounts(line, waiter, blocker, holder.bundle)
-    :goes_first => any other in line.waiters {
+    :goes_first => any _, other in line.waiters.by_id {
       other.id == blocker.id
         and other.name == blocker.name
         and goes_first(other, waiter)
@@ -64,7 +64,7 @@ spec fn has_all_holders(line: Line, waiter: Waiter, blockers: [Blocker]) -> Bool
 }
 
 spec fn has_all_waiters(line: Line, waiter: Waiter, blockers: [Blocker]) -> Bool {
-  every other in line.waiters {
+  every _, other in line.waiters.by_id {
     if goes_first(other, waiter) and bundles.overlap(waiter.bundle, other.bundle) {
       is_listed(blockers, other.id)
     }
@@ -85,7 +85,7 @@ spec fn is_oldest_first(blockers: [Blocker]) -> Bool {
 
 // If the request is waiting, these are all who are in its way, and nobody else.
 pub spec fn explains(line: Line, id: Int, blockers: [Blocker]) -> Bool {
-  every waiter in line.waiters {
+  every _, waiter in line.waiters.by_id {
     if waiter.id == id {
       is_oldest_first(blockers)
         and has_all_holders(line, waiter, blockers)
@@ -96,13 +96,13 @@ pub spec fn explains(line: Line, id: Int, blockers: [Blocker]) -> Bool {
 }
 
 // A waiter wants no more than the capacity, so what it lacks is held by somebody.
-proof fn somebody_blocks(line: Line, position: Size, blockers: [Blocker]) {
-  require position < line.waiters.size
-  require has_all_holders(line, line.waiters[position], blockers)
-  require has_all_waiters(line, line.waiters[position], blockers)
+proof fn somebody_blocks(line: Line, id: Int, blockers: [Blocker]) {
+  require line.is_waiting(id)
+  require has_all_holders(line, line.waiters.by_id[id], blockers)
+  require has_all_waiters(line, line.waiters.by_id[id], blockers)
   claim blockers.size > 0
 
-  waiter = line.waiters[position]
+  waiter = line.waiters.by_id[id]
   prove every resource, amount in waiter.bundle {
     if line.ledger.held(resource) + amount > line.ledger.capacity(resource) { blockers.size > 0 }
   } by {

@@ -48,12 +48,6 @@ pub fn amount_of(bundle: Bundle, resource: Str) -> Count {
   bundle.get(resource) else 0
 }
 
-pub fn compete(a: Bundle, b: Bundle) -> Bool {
-  claim result == overlap(a, b)
-
-  a.any((resource, _) => b.has(resource))
-}
-
 pub spec fn overlap(a: Bundle, b: Bundle) -> Bool {
   any resource, _ in a { b.has(resource) }
 }

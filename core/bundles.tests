@@ -11,10 +11,3 @@ test "a negative amount is refused, even if the total isn't negative" {
 test "a total that overflows is refused" {
   expect of([("cpu", Int.max_value()), ("cpu", 1)]) fails :too_large("cpu")
 }
-
-test "bundles compete only if both want some of the same resource" {
-  both = of([("cpu", 1), ("ram", 1)])
-  expect compete(both, of([("disk", 1), ("ram", 9)]))
-  expect not compete(both, of([("disk", 1), ("ram", 0)]))
-  expect not compete(both, of([]))
-}

@@ -3,42 +3,28 @@
 
 part promises
 
-import ./bundles { Bundle, Count, amount_of, compete }
+import ./agenda { Agenda }
+import ./bundles { Bundle, Count, amount_of }
 import ./ledger { Holder, Ledger }
 import ./problems { Problem }
-
-// Ids go up in order of arrival. `passes` counts the later, competing requests that have been
-// granted while this one waited.
-pub data Waiter { id: Int, name: Text, bundle: Bundle, allowance: Count, passes: Count = 0 }
+import ./waiters { Waiter, Waiters, is_same_request }
 
 pub type Line {
   pub readonly ledger: Ledger = Ledger(),
-  pub readonly waiters: List<Waiter> = [],  // The oldest is first.
-  saved: Set<Text> = Set(),  // The resources that are wanted by waiters who can't be passed.
-  wanted: Set<Text> = Set(),  // What the other waiters want, and perhaps what one that left did.
+  pub readonly waiters: Waiters = Waiters(),
   pub readonly next_id: Int = 1,
 }
-  // A waiter holds nothing.
-  claim every waiter in @waiters { waiter.id < @next_id and not @ledger.grants.has(waiter.id) }
+  claim every id, _ in @waiters.by_id { 0 < id < @next_id }
   claim every id, _ in @ledger.grants { id < @next_id }
-  claim is_in_order(@waiters)
-
-  // No waiter has been passed more often than it allows.
-  claim every waiter in @waiters { times_passed(@ledger, waiter) <= waiter.allowance }
-  claim every waiter in @waiters { waiter.passes == times_passed(@ledger, waiter) }
   claim every past in @ledger.history { past.0 < @next_id }
-  claim every resource: Text { @saved.has(resource) == is_saved(@waiters, resource) }
-  claim every waiter in @waiters {
-    every resource, _ in waiter.bundle { @saved.has(resource) or @wanted.has(resource) }
-  }
+  claim @next_id > 0
 
-  // Nobody waits without a reason, or for a bundle that could never be granted.
-  claim every at, waiter in @waiters {
-    lacks_room(@ledger, waiter.bundle) or any earlier in 0..at {
-      any resource, _ in waiter.bundle { @waiters[earlier].saves(resource) }
-    }
-  }
-  claim every waiter in @waiters { is_possible(@ledger, waiter.bundle) }
+  // A waiter holds nothing, wants a bundle that could be granted, and hasn't been passed more often
+  // than it allows.
+  claim every _, waiter in @waiters.by_id { is_in_good_standing(@ledger, waiter) }
+
+  // Nobody waits without a reason.
+  claim every id, waiter in @waiters.by_id { @waiters.is_blocked(@ledger, id, waiter.bundle) }
 
   claim every pub method { grants_within_capacity(old @ledger, @ledger) }
   claim every pub method except [add_resource, set_capacity] {
@@ -53,12 +39,6 @@ pub type Line {
 
 // The ids of the waiters whose waits were ended by a change of capacity.
 pub data Resized { granted: List<Int>, refused: List<Int> }
-
-pub fn Waiter.can_be_passed(self) -> Bool { @passes < @allowance }
-
-fn Waiter.exceeds(self, resource: Str, capacity: Count) -> Bool {
-  amount_of(@bundle, resource) > capacity
-}
 
 pub fn Line.new() -> Line { Line {} }
 
@@ -83,7 +63,7 @@ pub fn Line.set_capacity(edit self, resource: Str, capacity: Int) -> Resized fai
   // Nobody is refused who could still be granted.
   claim if succeeds {
     has_no_repeats(result.refused) and every id in result.refused {
-      any waiter in old @waiters {
+      any _, waiter in old @waiters.by_id {
         waiter.id == id and amount_of(waiter.bundle, resource) > capacity
       }
     }
@@ -93,7 +73,7 @@ pub fn Line.set_capacity(edit self, resource: Str, capacity: Int) -> Resized fai
   claim fails == (capacity < 0 or not (old @ledger).resources.has(resource))
   claim if fails { identical(self, old self) } else { @ledger.capacity(resource) == capacity }
   claim if succeeds {
-    every waiter in old @waiters {
+    every _, waiter in old @waiters.by_id {
       if amount_of(waiter.bundle, resource) > capacity {
         result.refused.has(waiter.id)
       } else {
@@ -105,11 +85,20 @@ pub fn Line.set_capacity(edit self, resource: Str, capacity: Int) -> Resized fai
   if not @ledger.resources.has(resource) { fail Problem.unknown_resource(resource) }
   if capacity < 0 { fail Problem.negative_amount(resource) }
 
-  var waiters = take_waiters(edit @waiters, edit @saved, edit @wanted)
-  refused = waiters.filter(waiter => waiter.exceeds(resource, capacity)).map(waiter => waiter.id)
-  waiters.retain(waiter => not waiter.exceeds(resource, capacity))
+  var refused = List<Int>(), agenda = Agenda()
+  for id, waiter in @waiters.by_id {
+    if amount_of(waiter.bundle, resource) > capacity { refused.push(id) }
+  }
+
+  refused.sort()
+  for id in refused {
+    waiter = @waiters.remove(id)
+    add_wanted(edit agenda, @waiters, waiter.bundle, 0)
+  }
+
+  agenda.add(resource, 0)
   @ledger.set_capacity(resource, capacity)
-  Resized { granted: @readmit(waiters), refused }
+  Resized { granted: serve(edit @ledger, edit @waiters, agenda), refused }
 }
 
 // Grants a request or puts it at the end of the line, and returns its id. One that may not wait is
@@ -135,18 +124,20 @@ pub fn Line.ask(
   }
 
   claim if succeeds { adds_only(old self, self, result) }
-  claim every waiter in old @waiters { @serves(waiter) }
+  claim every _, waiter in old @waiters.by_id { @serves(waiter) }
 
   for resource, amount in bundle {
     usage = @ledger.resources.get(resource) else fail Problem.unknown_resource(resource)
     if amount > usage.capacity { fail Problem.too_large(resource) }
   }
 
-  if not may_wait and @must_wait(bundle) { fail Problem.timed_out }
-
   id = @next_id
+  must_wait = @waiters.must_wait(@ledger, id, bundle)
+  if must_wait and not may_wait { fail Problem.timed_out }
+
   @next_id += 1
-  _ = @admit(Waiter { id, name, bundle, allowance })
+  request = Waiter { id, name, bundle, allowance }
+  if must_wait { @waiters.add(request) } else { grant(edit @ledger, edit @waiters, request) }
   id
 }
 
@@ -164,197 +155,99 @@ pub fn Line.give_back(edit self, id: Int, part: Bundle) -> List<Int> fails Probl
     }
   }
 
-  claim every waiter in old @waiters { @serves(waiter) }
+  claim every _, waiter in old @waiters.by_id { @serves(waiter) }
 
-  may_be_wanted = @may_be_wanted(part)
   @ledger.give_back(id, part)
-  if not may_be_wanted { return [] }
-  @readmit(take_waiters(edit @waiters, edit @saved, edit @wanted))
+  var agenda = Agenda()
+  add_wanted(edit agenda, @waiters, part, 0)
+  serve(edit @ledger, edit @waiters, agenda)
 }
 
 // Ends a request, whether it was waiting or granted, and does nothing if it has already ended. The
 // result has the ids of the waiters that were granted because of it.
 pub fn Line.leave(edit self, id: Int) -> List<Int> {
   claim lists_new_grants(result, old @ledger, @ledger)
-  claim not @ledger.grants.has(id) and every waiter in @waiters { waiter.id != id }
+  claim not @knows(id)
   claim keeps_grants(old @ledger, @ledger, id)
-  claim every waiter in old @waiters { waiter.id == id or @serves(waiter) }
+  claim every _, waiter in old @waiters.by_id { waiter.id == id or @serves(waiter) }
 
+  var agenda = Agenda()
   if @ledger.grants.get(id) is some(holder) {
-    may_be_wanted = @may_be_wanted(holder.bundle)
+    add_wanted(edit agenda, @waiters, holder.bundle, 0)
     @ledger.release(id)
-    if not may_be_wanted { return [] }
-    return @readmit(take_waiters(edit @waiters, edit @saved, edit @wanted))
+  } else if @waiters.by_id.has(id) {
+    waiter = @waiters.remove(id)
+
+    // A waiter only holds up later ones, and only if it can't be passed.
+    if not waiter.can_be_passed() { add_wanted(edit agenda, @waiters, waiter.bundle, id) }
   }
 
-  position = @waiters.find_where(waiter => waiter.id == id) else return []
-
-  // A waiter that can be passed holds nobody up, so there's no need to look at the rest of the
-  // line. That keeps a flood of timeouts cheap.
-  if @waiters[position].can_be_passed() {
-    _ = @waiters.remove(position)
-    return []
-  }
-
-  var waiters = take_waiters(edit @waiters, edit @saved, edit @wanted)
-  _ = waiters.remove(position)
-  @readmit(waiters)
+  serve(edit @ledger, edit @waiters, agenda)
 }
 
-// Whether a request that's later than all the waiters would have to wait for this bundle.
-fn Line.must_wait(self, bundle: Bundle) -> Bool {
-  claim result == not @has_free(bundle)
-
-  not @ledger.fits(bundle) or bundle.any((resource, _) => @saved.has(resource))
-}
-
-// If this is false, no waiter competes for the bundle, so it can be granted or taken back without a
-// look at the line.
-fn Line.may_be_wanted(self, bundle: Bundle) -> Bool {
-  claim result or every waiter in @waiters { not bundles.overlap(bundle, waiter.bundle) }
-
-  bundle.any((resource, _) => @saved.has(resource) or @wanted.has(resource))
-}
-
-// Grants a request that's later than all the waiters, or else puts it behind them. Returns whether
-// it was granted.
-fn Line.admit(edit self, take request: Waiter) -> Bool {
-  proved require @may_admit(request)
-  claim @next_id == old @next_id
-  claim identical(
-    @ledger.history,
-    if result {
-      old @ledger.history + [((old request).id, (old request).bundle)]
-    } else {
-      old @ledger.history
-    },
-  )
-  claim grants_within_capacity(old @ledger, @ledger) and keeps_grants(old @ledger, @ledger, none)
-  claim only_grants(old @ledger, @ledger)
-  claim every id, _ in @ledger.grants { id == (old request).id or (old @ledger).grants.has(id) }
-  claim @serves(old request) and result == @ledger.grants.has((old request).id)
-  claim result == (old self).has_free((old request).bundle)
-  claim @waiters.size == old @waiters.size + Int(not result)
-  claim every at, waiter in old @waiters { is_same_request(@waiters[at], waiter) }
-  claim every waiter in @waiters { waiter.id <= (old request).id }
-
-  if @must_wait(request.bundle) {
-    save_if_due(edit @saved, request)
-    if request.can_be_passed() { add_resources(edit @wanted, request.bundle) }
-    @waiters.push(request)
-    return false
-  }
-
-  if @may_be_wanted(request.bundle) {
-    count_pass(edit @waiters, edit @saved, edit @wanted, request.bundle)
-  }
-
-  Waiter { id, name, bundle, .. } = take request
-  @ledger.grant(id, Holder { name, bundle })
-  true
-}
-
-// Counts a grant of `bundle` against the allowance of each waiter that competes for it.
-fn count_pass(
-  edit waiters: List<Waiter>,
-  edit saved: Set<Text>,
-  edit wanted: Set<Text>,
-  bundle: Bundle,
-) {
-  proved require every waiter in waiters {
-    if bundles.overlap(bundle, waiter.bundle) { waiter.passes < waiter.allowance }
-  }
-
-  proved require every resource: Text { saved.has(resource) == is_saved(waiters, resource) }
-  claim waiters.size == old waiters.size
-  claim every at, waiter in old waiters {
-    is_same_request(waiters[at], waiter)
-      and waiters[at].passes == waiter.passes + Int(bundles.overlap(bundle, waiter.bundle))
-  }
-
-  claim every resource: Text { saved.has(resource) == is_saved(waiters, resource) }
-  claim every waiter in waiters {
-    every resource, _ in waiter.bundle { wanted.has(resource) == (old wanted).has(resource) }
-  }
-
-  var has_passed = false
-  for at, edit waiter in waiters {
-    invariant has_passed
-      or every i in 0..at { not bundles.overlap(bundle, (old waiters)[i].bundle) }
-
-    if compete(bundle, waiter.bundle) {
-      has_passed = true
-      waiter.passes += 1
-      save_if_due(edit saved, waiter)
+// Has the waiters for each of the bundle's resources looked at, from `start` on.
+fn add_wanted(edit agenda: Agenda, waiters: Waiters, bundle: Bundle, start: Int) {
+  claim every resource: Text {
+    every id: Int {
+      if (old agenda).covers(resource, id) { agenda.covers(resource, id) }
     }
   }
 
-  // Those who wanted it have left, so the next grant needn't look for them again.
-  if not has_passed {
-    for resource, _ in bundle { _ = wanted.swap_remove(resource) }
-  }
-}
-
-fn save_if_due(edit saved: Set<Text>, waiter: Waiter) {
-  claim every resource: Text {
-    saved.has(resource) == ((old saved).has(resource) or waiter.saves(resource))
-  }
-
-  if not waiter.can_be_passed() { add_resources(edit saved, waiter.bundle) }
-}
-
-fn add_resources(edit resources: Set<Text>, bundle: Bundle) {
-  claim every resource: Text {
-    resources.has(resource) == ((old resources).has(resource) or bundle.has(resource))
-  }
-
-  for resource, _ in bundle { resources.add(resource) }
-}
-
-fn take_waiters(
-  edit waiters: List<Waiter>,
-  edit saved: Set<Text>,
-  edit wanted: Set<Text>,
-) -> List<Waiter> {
-  saved.clear()
-  wanted.clear()
-  replace(edit waiters, [])
-}
-
-// Has the waiters arrive again in order, with the passes that they've had so far. Once is enough,
-// since granting a request never helps an earlier one.
-fn Line.readmit(edit self, take waiters: List<Waiter>) -> List<Int> {
-  proved require is_in_order(waiters) and every waiter in waiters { @may_admit(waiter) }
-  claim grants_within_capacity(old @ledger, @ledger) and keeps_grants(old @ledger, @ledger, none)
-  claim only_grants(old @ledger, @ledger)
-  claim (old @ledger.history).is_prefix_of(@ledger.history)
-  claim every waiter in old waiters { @serves(waiter) }
-  claim lists_new_grants(result, old @ledger, @ledger)
-  claim every id: Int {
-    if @knows(id) {
-      (old self).knows(id) or any waiter in old waiters { waiter.id == id }
+  claim every id, waiter in waiters.by_id {
+    every resource, _ in bundle {
+      if id >= start and waiter.bundle.has(resource) { agenda.covers(resource, id) }
     }
   }
+
+  for resource, _ in bundle {
+    if waiters.anyone_wants(resource) { agenda.add(resource, start) }
+  }
+}
+
+// Grants the waiters that needn't wait any more, oldest first, and returns their ids. It never goes
+// back, since granting a request never helps an earlier one.
+fn serve(edit ledger: Ledger, edit waiters: Waiters, take agenda: Agenda) -> List<Int> {
+  proved require every _, waiter in waiters.by_id { is_in_good_standing(ledger, waiter) }
+  proved require misses_nobody(agenda, ledger, waiters)
+  claim every id, waiter in waiters.by_id { waiters.is_blocked(ledger, id, waiter.bundle) }
+  claim only_serves(old ledger, old waiters, ledger, waiters)
+  claim lists_new_grants(result, old ledger, ledger)
 
   var granted = List<Int>()
-  @waiters.reserve(waiters.size)
-  for at, waiter in take waiters {
-    invariant every i in at..(old waiters).size { @may_admit((old waiters)[i]) }
-    invariant every i in 0..at { @serves((old waiters)[i]) }
-    invariant grants_within_capacity(old @ledger, @ledger)
-      and keeps_grants(old @ledger, @ledger, none)
-    invariant only_grants(old @ledger, @ledger)
-    invariant (old @ledger.history).is_prefix_of(@ledger.history)
-    invariant lists_new_grants(granted, old @ledger, @ledger)
-    invariant every id: Int {
-      if @knows(id) {
-        (old self).knows(id) or any earlier in old waiters { earlier.id == id }
-      }
+  while agenda.pop() is some((start, resource)) {
+    invariant misses_nobody(agenda, ledger, waiters)
+    invariant only_serves(old ledger, old waiters, ledger, waiters)
+    invariant lists_new_grants(granted, old ledger, ledger)
+
+    id = waiters.next_ready(ledger, resource, start) else continue
+
+    // An earlier waiter for some other resource may have to go first.
+    if id > start {
+      agenda.add(resource, id)
+      continue
     }
 
-    id = waiter.id
-    if @admit(waiter) { granted.push(id) }
+    // What was saved for this waiter isn't any more, and there may be room for the next too.
+    waiter = waiters.remove(id)
+    add_wanted(edit agenda, waiters, waiter.bundle, id)
+    grant(edit ledger, edit waiters, waiter)
+    granted.push(id)
   }
 
   granted
+}
+
+// Grants a request that isn't in line, and counts it against the waiters that it passes.
+fn grant(edit ledger: Ledger, edit waiters: Waiters, take request: Waiter) {
+  proved require not waiters.is_blocked(ledger, request.id, request.bundle)
+  proved require not ledger.grants.has(request.id)
+
+  // Of those that could be granted, the oldest goes first.
+  proved require every id, waiter in waiters.by_id {
+    id > request.id or (id < request.id and waiters.is_blocked(ledger, id, waiter.bundle))
+  }
+
+  Waiter { id, name, bundle, .. } = take request
+  waiters.count_pass(id, bundle)
+  ledger.grant(id, Holder { name, bundle })
 }

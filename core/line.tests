@@ -48,9 +48,9 @@ test "an allowance can run out partway through one release" {
 test "requests for other resources, or for nothing, aren't passes" {
   var line = line_with([("cpu", 1), ("ram", 5)])
   _ = line.ask_for([("cpu", 1)])
-  _ = line.ask_for([("cpu", 1)], each(0, 1))
+  waiter = line.ask_for([("cpu", 1)], each(0, 1))
   ids = [line.ask_for([("ram", 1)]), line.ask_for([("ram", 1), ("cpu", 0)]), line.ask_for([])]
-  expect ids.all(id => line.is_granted(id)) and line.waiters[0].passes == 0
+  expect ids.all(id => line.is_granted(id)) and line.waiters.by_id[waiter].passes == 0
 }
 
 test "all of a bundle's resources are saved for it, until it leaves" {
@@ -67,7 +67,7 @@ test "a request that could never be granted is refused" {
   var line = line_with([("cpu", 2)])
   expect line.ask_for([("cpu", 3)]) fails :too_large("cpu")
   expect line.ask_for([("cpu", 1), ("gpu", 1)]) fails :unknown_resource("gpu")
-  expect line.waiters.is_empty() and line.ledger.grants.is_empty()
+  expect line.waiters.by_id.is_empty() and line.ledger.grants.is_empty()
 }
 
 test "a resource is added once, with a capacity that isn't negative" {
@@ -108,8 +108,7 @@ test "a bad capacity changes nothing" {
   before = copy line
   expect line.set_capacity("cpu", -1) fails :negative_amount("cpu")
   expect line.set_capacity("gpu", 1) fails :unknown_resource("gpu")
-  expect line.waiters == before.waiters and line.saved == before.saved
-  expect line.next_id == before.next_id
+  expect line.waiters == before.waiters and line.next_id == before.next_id
   expect line.ledger.resources == before.ledger.resources
     and line.ledger.grants == before.ledger.grants
 }

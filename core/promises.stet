@@ -33,21 +33,17 @@ spec fn only_grants(before: Ledger, after: Ledger) -> Bool {
 }
 
 // The request has its whole bundle, or is still waiting for it on the same terms.
-pub spec fn Line.serves(self, request: Waiter) -> Bool {
-  if @ledger.grants.get(request.id) is some(holder) {
+pub spec fn Line.serves(self, request: Waiter) -> Bool { is_served(@ledger, @waiters, request) }
+
+spec fn is_served(ledger: Ledger, waiters: Waiters, request: Waiter) -> Bool {
+  if ledger.grants.get(request.id) is some(holder) {
     holder.name == request.name and identical(holder.bundle, request.bundle)
   } else {
-    any waiter in @waiters { is_same_request(waiter, request) }
+    waiters.by_id.get(request.id) is some(waiter) and is_same_request(waiter, request)
   }
 }
 
-spec fn is_same_request(a: Waiter, b: Waiter) -> Bool {
-  a.id == b.id and a.name == b.name and identical(a.bundle, b.bundle) and a.allowance == b.allowance
-}
-
-pub spec fn Line.is_waiting(self, id: Int) -> Bool {
-  any waiter in @waiters { waiter.id == id }
-}
+pub spec fn Line.is_waiting(self, id: Int) -> Bool { @waiters.by_id.has(id) }
 
 pub spec fn Line.knows(self, id: Int) -> Bool { @ledger.grants.has(id) or @is_waiting(id) }
 
@@ -58,19 +54,33 @@ pub spec fn adds_only(before: Line, after: Line, own_id: Int?) -> Bool {
   }
 }
 
-spec fn is_in_order(waiters: [Waiter]) -> Bool {
-  every later in 0..waiters.size {
-    every earlier in 0..later { waiters[earlier].id < waiters[later].id }
+spec fn is_in_good_standing(ledger: Ledger, waiter: Waiter) -> Bool {
+  not ledger.grants.has(waiter.id)
+    and is_possible(ledger, waiter.bundle)
+    and times_passed(ledger, waiter) <= waiter.allowance
+    and waiter.passes == times_passed(ledger, waiter)
+}
+
+// Each waiter that could be granted will be looked at.
+spec fn misses_nobody(agenda: Agenda, ledger: Ledger, waiters: Waiters) -> Bool {
+  every id, waiter in waiters.by_id {
+    waiters.is_blocked(ledger, id, waiter.bundle)
+      or any resource, _ in waiter.bundle { agenda.covers(resource, id) }
   }
 }
 
-spec fn Line.may_admit(self, request: Waiter) -> Bool {
-  request.id < @next_id
-    and is_possible(@ledger, request.bundle)
-    and request.passes == times_passed(@ledger, request)
-    and request.passes <= request.allowance
-    and not @ledger.grants.has(request.id)
-    and every waiter in @waiters { waiter.id < request.id }
+// Nothing has happened but that some waiters were granted, within the rules.
+spec fn only_serves(before: Ledger, waiting: Waiters, after: Ledger, left: Waiters) -> Bool {
+  grants_within_capacity(before, after)
+    and keeps_grants(before, after, none)
+    and only_grants(before, after)
+    and before.history.is_prefix_of(after.history)
+    and (every past in after.history { before.history.has(past) or waiting.by_id.has(past.0) })
+    and (every id, _ in after.grants { before.grants.has(id) or waiting.by_id.has(id) })
+    and (every _, waiter in waiting.by_id { is_served(after, left, waiter) })
+    and every id, waiter in left.by_id {
+      waiting.by_id.has(id) and is_in_good_standing(after, waiter)
+    }
 }
 
 // This counts the grants themselves, and doesn't rely on the waiter's own counter.
@@ -78,16 +88,8 @@ spec fn times_passed(ledger: Ledger, waiter: Waiter) -> Int {
   ledger.history.count(past => past.0 > waiter.id and bundles.overlap(past.1, waiter.bundle))
 }
 
-spec fn Waiter.saves(self, resource: Str) -> Bool {
-  @passes >= @allowance and @bundle.has(resource)
-}
-
-spec fn is_saved(waiters: [Waiter], resource: Str) -> Bool {
-  any waiter in waiters { waiter.saves(resource) }
-}
-
-spec fn lacks_room(ledger: Ledger, bundle: Bundle) -> Bool {
-  any resource, amount in bundle { ledger.held(resource) + amount > ledger.capacity(resource) }
+spec fn is_saved(waiters: Waiters, resource: Str) -> Bool {
+  any _, waiter in waiters.by_id { waiter.saves(resource) }
 }
 
 // This much of the resource isn't held, and none of it is being saved for a waiter.
@@ -119,7 +121,9 @@ pub spec fn has_no_repeats(ids: [Int]) -> Bool {
 
 // The line can't be stuck: if anyone is waiting, then someone holds what the first of them needs.
 pub proof fn waits_only_for_holders(line: Line) {
-  claim if line.waiters.first() is some(first) {
-    any resource, _ in first.bundle { line.ledger.held(resource) > 0 }
+  claim every id, first in line.waiters.by_id {
+    if every other, _ in line.waiters.by_id { id <= other } {
+      any resource, _ in first.bundle { line.ledger.held(resource) > 0 }
+    }
   }
 }

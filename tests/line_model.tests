@@ -53,7 +53,7 @@ fn compare(steps: [Step]) {
   for at, step in steps {
     take_step(edit line, edit model, step, "caller {at}")
     waiting = model.requests.filter(request => request.state == :waiting)
-    expect line.waiters.map(waiter => (waiter.id, Int(waiter.passes)))
+    expect line.waiters.by_id.map((id, waiter) => (id, Int(waiter.passes))).sorted()
       == waiting.map(request => (request.id, Int(request.passers.size)))
     expect line.ledger.grants.size == model.requests.size - waiting.size
     for resource, name in names {
@@ -74,7 +74,7 @@ fn compare(steps: [Step]) {
 
   // Nobody is stuck: if each holder finishes, every waiter has its turn, and everything is free.
   while line.ledger.grants.keys().first() is some(id) { _ = line.leave(id) }
-  expect line.waiters.is_empty() and names.all(name => line.ledger.held(name) == 0)
+  expect line.waiters.by_id.is_empty() and names.all(name => line.ledger.held(name) == 0)
 }
 
 test "the line agrees with the model" (steps: Steps) { compare(steps) }
