@@ -1,6 +1,8 @@
 // Runs lines as long as users have them, and holds each to the time that its owner asked for.
 
 import permits { Grant, Permits, Pool, Request, Ticket }
+import random
+import tasks
 
 fn one(resource: Str, allowance: Size = 0) -> Request {
   Request { name: "someone", bundle: [(resource, 1)], allowance }
@@ -12,6 +14,60 @@ fn line_up(size: Size, request: Request) -> List<Ticket> {
 
 fn check(holds: Bool, rule: Str) {
   if not holds { panic("it should be that {rule}") }
+}
+
+// Returns how long it was until the last task was told.
+fn time_out_together() -> Duration {
+  with Permits = Pool([("gpu", 1)]) {
+    holder = permits.acquire(one("gpu"), 0s)
+
+    start = Clock.monotonic()
+    tasks.each_index(20_000, _ => {
+      asked = Clock.monotonic()
+      _never = permits.acquire(one("gpu"), 1s) catch :timed_out {
+        check(Clock.monotonic() - asked >= 1s, "nobody times out early")
+        return
+      }
+
+      panic("the gpu is held")
+    })
+
+    time = Clock.monotonic() - start
+    holder.release()
+    permits.acquire(one("gpu"), 0s).release()
+    time
+  }
+}
+
+fn serve_batch(allowance: Size) -> Duration {
+  with Permits = Pool([("cpu", 8), ("memory", 100)]) {
+    job = Request { name: "job", bundle: [("cpu", 1), ("memory", 2)], allowance }
+
+    start = Clock.monotonic()
+    line = line_up(50_000, job)
+    for ticket in take line { ticket.collect(0s).release() }
+
+    time = Clock.monotonic() - start
+    check(Permits.usage("cpu")?.held == 0 and Permits.usage("memory")?.held == 0, "nothing is held")
+    time
+  }
+}
+
+fn drop_all_but_one() -> Duration {
+  with Permits = Pool([("gpu", 1)]) {
+    holder = permits.acquire(one("gpu"), 0s)
+    var line = line_up(50_000, one("gpu")), rng = random.new(1)
+    kept = line.remove(24_999)
+    rng.shuffle(edit line)
+
+    start = Clock.monotonic()
+    line.clear()
+
+    time = Clock.monotonic() - start
+    holder.release()
+    check(kept.wait(0s), "the one that's left is granted")
+    time
+  }
 }
 
 fn hand_over_beside_line(allowance: Size) -> Duration {
@@ -40,6 +96,12 @@ fn is_quick(what: Str, time: Duration, limit: Duration) -> Bool {
 
 fn main() -> u8 {
   var verdicts = List<Bool>()
+  verdicts.push(is_quick("timeouts of 1s", time_out_together(), 2s))
+  for allowance in [0, 5, 1_000_000] {
+    verdicts.push(is_quick("a batch with allowance {allowance}", serve_batch(allowance), 2s))
+  }
+
+  verdicts.push(is_quick("leaving in a shuffled order", drop_all_but_one(), 2s))
   for allowance in [0, 5] {
     time = hand_over_beside_line(allowance)
     verdicts.push(is_quick("handovers beside a line with allowance {allowance}", time, 500ms))
