@@ -1,0 +1,100 @@
+// Times the same number of waiters for one bundle as one large crowd, and as many small ones.
+
+import permits { Permits, Pool, Request, Ticket }
+import random
+
+const large_size = 10_000
+const small_size = 100
+
+// A call that looked through the whole crowd each time would be some fifty times slower.
+const most_slowdown = 8
+
+type Ending =
+  | served_in_turn
+  | served_at_once
+  | served_between_leavers  // Every other member gives up just before its turn.
+  | oldest_leave_first
+  | newest_leave_first
+  | leave_shuffled
+
+// It's the same bundle even if callers list it differently.
+type Wants = one_resource | several | several_listed_differently
+
+type Allowances = zero | few | huge | mixed
+
+data Crowd { wants: Wants, allowances: Allowances }
+
+fn Crowd.member(self, edit rng: random.Rng) -> Request {
+  var bundle: List<(Text, Int)> = match @wants {
+    :one_resource => [("cpu", 1)]
+    :several | :several_listed_differently => [("cpu", 1), ("memory", 2), ("disk", 1), ("disk", 1)]
+  }
+
+  if @wants is :several_listed_differently { rng.shuffle(edit bundle) }
+  allowance = match @allowances {
+    :zero => 0
+    :few => 5
+    :huge => 1_000_000
+    :mixed => rng.below(3)
+  }
+
+  Request { name: "someone", bundle, allowance }
+}
+
+// Only cpu is ever short, so a look at the other resources alone would suggest that everyone fits.
+fn time_crowd(crowd: Crowd, size: Size, ending: Ending) -> Duration {
+  with Permits = Pool([("cpu", size), ("memory", 2 * size), ("disk", 2 * size)]) {
+    var rng = random.new(1)
+    holder = permits.acquire(Request { name: "holder", bundle: [("cpu", size)], allowance: 0 }, 0s)
+    start = Clock.monotonic()
+
+    // Tickets are taken from the end of this list.
+    var tickets: List<Ticket> = List.filled_by(size, _ => permits.ask(crowd.member(edit rng)))
+    if ending is not :newest_leave_first { tickets.reverse() }
+    match ending {
+      :served_in_turn | :served_between_leavers => holder.give_back([("cpu", 1)])
+      :served_at_once => holder.give_back([("cpu", size)])
+      :leave_shuffled => rng.shuffle(edit tickets)
+      :oldest_leave_first | :newest_leave_first => {}
+    }
+
+    while tickets.pop() is some(ticket) {
+      if ending is :served_between_leavers { _leaver = tickets.pop() }
+      if ending is :served_in_turn | :served_at_once | :served_between_leavers {
+        ticket.collect(0s).release()
+      }
+    }
+
+    Clock.monotonic() - start
+  }
+}
+
+// Takes the best of several runs, since the machine may be busy with something else during one.
+fn best_time(crowd: Crowd, size: Size, ending: Ending) -> Duration {
+  var best = forever
+  for _ in 0..3 {
+    var total = 0s
+    for _ in 0..large_size / size { total += time_crowd(crowd, size, ending) }
+    best = min(best, total)
+  }
+
+  best
+}
+
+fn main() -> u8 {
+  var code: u8 = 0
+  for wants in Wants.all {
+    for allowances in Allowances.all {
+      for ending in Ending.all {
+        small = best_time(Crowd { wants, allowances }, small_size, ending)
+        large = best_time(Crowd { wants, allowances }, large_size, ending)
+        Console.print(
+          "{wants.name}, {allowances.name}, {ending.name}: {small} in small crowds, and {large} in one"
+        )
+        if large > small * most_slowdown { code = 1 }
+      }
+    }
+  }
+
+  code
+}
