@@ -8,6 +8,9 @@ pub type Amount = Int where it >= 1
 // It has no zeros, so a bundle names exactly the resources that it competes for.
 pub type Bundle = Map<Text, Amount>
 
+// A bundle in a form that can be a key.
+pub type Listing = List<(Text, Int)>
+
 // Makes a bundle from a caller's list, in which a resource may appear any number of times.
 pub fn of(amounts: [(Text, Int)]) -> Bundle fails Problem {
   claim fails == not is_well_formed(amounts)
@@ -46,6 +49,17 @@ pub fn amount_of(bundle: Bundle, resource: Str) -> Count {
   claim result == if bundle.has(resource) { bundle[resource] } else { 0 }
 
   bundle.get(resource) else 0
+}
+
+// Equal bundles have equal listings, in whatever order their callers wrote them.
+pub fn listing(bundle: Bundle) -> Listing {
+  claim every (resource, amount) in result { bundle.get(resource) == amount }
+  claim every resource, amount in bundle { result.has((resource, amount)) }
+
+  var amounts = Listing()
+  for resource, amount in bundle { amounts.push((resource, amount)) }
+  amounts.sort()
+  amounts
 }
 
 pub spec fn overlap(a: Bundle, b: Bundle) -> Bool {

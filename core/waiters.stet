@@ -1,7 +1,10 @@
 // Keeps those who are waiting, filed by what they want, so that a question about one resource never
 // involves the waiters for another.
+//
+// Those who want the same bundle are a crowd, and its oldest member is its front. Whatever blocks
+// the front blocks the rest too, so a search for someone to grant only looks at fronts.
 
-import ./bundles { Bundle, Count }
+import ./bundles { Bundle, Count, Listing, listing }
 import ./index { Index }
 import ./ledger { Ledger }
 
@@ -11,8 +14,10 @@ pub data Waiter { id: Int, name: Text, bundle: Bundle, allowance: Count, passes:
 
 pub type Waiters {
   pub readonly by_id: Map<Int, Waiter> = Map(),
-  wanting: Index<Text> = Index.new(),  // Each waiter, under each of its resources.
-  saving: Index<Text> = Index.new(),   // The same for just those who can't be passed.
+  wanting: Index<Text> = Index.new(),    // Each waiter, under each of its resources.
+  saving: Index<Text> = Index.new(),     // The same for just those who can't be passed.
+  fronts: Index<Text> = Index.new(),     // The same for just the front of each crowd.
+  crowds: Index<Listing> = Index.new(),  // Each waiter, under its whole bundle.
 }
   claim every id, waiter in @by_id { waiter.id == id }
   claim every resource: Text {
@@ -23,6 +28,19 @@ pub type Waiters {
   claim every resource: Text {
     every id: Int {
       @saving.has(resource, id) == (@by_id.get(id) is some(waiter) and waiter.saves(resource))
+    }
+  }
+  claim every resource: Text {
+    every id: Int {
+      @fronts.has(resource, id)
+        == (@by_id.get(id) is some(waiter)
+          and waiter.bundle.has(resource)
+          and @crowds.oldest(listing(waiter.bundle)) == id)
+    }
+  }
+  claim every crowd: Listing {
+    every id: Int {
+      @crowds.has(crowd, id) == (@by_id.get(id) is some(waiter) and listing(waiter.bundle) == crowd)
     }
   }
 
@@ -51,7 +69,7 @@ pub fn Waiters.new() -> Waiters {
 }
 
 pub fn Waiters.add(edit self, take waiter: Waiter) {
-  proved require not @by_id.has(waiter.id)
+  proved require every id, _ in @by_id { id < waiter.id }
   claim every id: Int {
     identical(
       @by_id.get(id),
@@ -60,6 +78,9 @@ pub fn Waiters.add(edit self, take waiter: Waiter) {
   }
 
   id = waiter.id
+  crowd = listing(waiter.bundle)
+  if @crowds.oldest(crowd) is none { file(edit @fronts, waiter.bundle, id) }
+  @crowds.add(crowd, id)
   file(edit @wanting, waiter.bundle, id)
   if not waiter.can_be_passed() { file(edit @saving, waiter.bundle, id) }
   @by_id[id] = waiter
@@ -73,6 +94,14 @@ pub fn Waiters.remove(edit self, id: Int) -> Waiter {
   }
 
   waiter = @by_id.swap_remove(id) else never
+  crowd = listing(waiter.bundle)
+  was_front = @crowds.oldest(crowd) == id
+  @crowds.remove(crowd, id)
+  if was_front {
+    if @crowds.oldest(crowd) is some(next) { file(edit @fronts, waiter.bundle, next) }
+    unfile(edit @fronts, waiter.bundle, id)
+  }
+
   unfile(edit @wanting, waiter.bundle, id)
   if not waiter.can_be_passed() { unfile(edit @saving, waiter.bundle, id) }
   waiter
@@ -111,7 +140,7 @@ pub fn Waiters.next_ready(self, ledger: Ledger, resource: Text, start: Int) -> I
     }
   }
 
-  @wanting.find(resource, start, id => not @must_wait(ledger, id, @by_id[id].bundle))
+  @fronts.find(resource, start, id => not @must_wait(ledger, id, @by_id[id].bundle))
 }
 
 // Counts a grant against the allowance of each earlier waiter that competes for its bundle.

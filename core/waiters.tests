@@ -45,3 +45,17 @@ test "nobody wants a resource once its last waiter has gone" {
   _ = waiters.remove(1)
   expect waiters.anyone_wants(cpu) and not waiters.anyone_wants(ram)
 }
+
+test "each crowd has one front, and the next member takes over when it goes" {
+  var waiters = waiting([(1, 1, 1), (2, 0, 1), (1, 1, 0), (1, 1, 5), (2, 0, 1)])
+  expect waiters.fronts.before(cpu, 9) == [1, 2] and waiters.fronts.before(ram, 9) == [1]
+
+  _ = waiters.remove(3)
+  expect waiters.fronts.before(cpu, 9) == [1, 2]
+
+  _ = waiters.remove(1)
+  expect waiters.fronts.before(cpu, 9) == [2, 4] and waiters.fronts.before(ram, 9) == [4]
+
+  for id in [5, 2, 4] { _ = waiters.remove(id) }
+  expect waiters == Waiters()
+}
