@@ -219,19 +219,22 @@ fn serve(edit ledger: Ledger, edit waiters: Waiters, take agenda: Agenda) -> Lis
     invariant only_serves(old ledger, old waiters, ledger, waiters)
     invariant lists_new_grants(granted, old ledger, ledger)
 
-    id = waiters.next_ready(ledger, resource, start) else continue
+    if waiters.is_saved_before(resource, start) { continue }
 
-    // An earlier waiter for some other resource may have to go first.
+    // This only skips those that lack room, since they'll lack it for the rest of the call. If it
+    // skipped all who are blocked, each grant could send it over the same waiters again.
+    id = waiters.next_that_fits(ledger, resource, start) else continue
     if id > start {
-      agenda.add(resource, id)
-      continue
+      agenda.add(resource, id)  // An earlier waiter for some other resource may have to go first.
+    } else if waiters.must_wait(ledger, id, waiters.by_id[id].bundle) {
+      agenda.add(resource, id + 1)
+    } else {
+      // What was saved for this waiter isn't any more, and there may be room for the next too.
+      waiter = waiters.remove(id)
+      add_wanted(edit agenda, waiters, waiter.bundle, id)
+      grant(edit ledger, edit waiters, waiter)
+      granted.push(id)
     }
-
-    // What was saved for this waiter isn't any more, and there may be room for the next too.
-    waiter = waiters.remove(id)
-    add_wanted(edit agenda, waiters, waiter.bundle, id)
-    grant(edit ledger, edit waiters, waiter)
-    granted.push(id)
   }
 
   granted

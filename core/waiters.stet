@@ -117,30 +117,34 @@ pub fn Waiters.anyone_wants(self, resource: Text) -> Bool {
 pub fn Waiters.must_wait(self, ledger: Ledger, id: Int, bundle: Bundle) -> Bool {
   claim result == @is_blocked(ledger, id, bundle)
 
-  not ledger.fits(bundle)
-    or bundle.any((resource, _) => @saving.oldest(resource) is some(saver) and saver < id)
+  not ledger.fits(bundle) or bundle.any((resource, _) => @is_saved_before(resource, id))
 }
 
-// Returns the oldest waiter for the resource that could be granted now. The caller knows that there
-// is none before `start`.
-pub fn Waiters.next_ready(self, ledger: Ledger, resource: Text, start: Int) -> Int? {
+pub fn Waiters.is_saved_before(self, resource: Text, id: Int) -> Bool {
+  claim result == any _, earlier in @by_id { earlier.id < id and earlier.saves(resource) }
+
+  @saving.oldest(resource) is some(saver) and saver < id
+}
+
+// Returns the resource's next front whose bundle fits, from `start` on. The caller knows that all
+// who are before `start` are blocked.
+pub fn Waiters.next_that_fits(self, ledger: Ledger, resource: Text, start: Int) -> Int? {
   proved require every id, waiter in @by_id {
     id >= start or @is_blocked(ledger, id, waiter.bundle)
   }
 
   claim if result is some(id) {
-    @by_id.get(id) is some(waiter)
-      and waiter.bundle.has(resource)
-      and not @is_blocked(ledger, id, waiter.bundle)
+    id >= start and @by_id.get(id) is some(waiter) and waiter.bundle.has(resource)
   }
 
+  // It skips nobody who could be granted.
   claim every id, waiter in @by_id {
     if waiter.bundle.has(resource) and not @is_blocked(ledger, id, waiter.bundle) {
-      result is some(oldest) and oldest <= id
+      result is some(next) and next <= id
     }
   }
 
-  @fronts.find(resource, start, id => not @must_wait(ledger, id, @by_id[id].bundle))
+  @fronts.find(resource, start, id => ledger.fits(@by_id[id].bundle))
 }
 
 // Counts a grant against the allowance of each earlier waiter that competes for its bundle.

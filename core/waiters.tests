@@ -19,16 +19,22 @@ fn waiting(requests: [(Int, Int, Count)]) -> Waiters {
   waiters
 }
 
-test "the next that's ready fits, and isn't behind one that can't be passed" {
-  var waiters = waiting([(3, 0, 1), (2, 1, 0), (1, 0, 0), (0, 1, 0)])
-  expect waiters.next_ready(ledger_with(3), cpu, 0) == 1
-  expect waiters.next_ready(ledger_with(2), cpu, 0) == 2
-  expect waiters.next_ready(ledger_with(1), cpu, 0) is none
-  expect waiters.next_ready(ledger_with(1), ram, 0) is none
+test "the search skips the waiters that lack room, and those for other resources" {
+  waiters = waiting([(3, 0, 1), (2, 1, 0), (1, 0, 0), (0, 1, 0)])
+  expect waiters.next_that_fits(ledger_with(3), cpu, 0) == 1
+  expect waiters.next_that_fits(ledger_with(2), cpu, 0) == 2
+  expect waiters.next_that_fits(ledger_with(1), cpu, 0) == 3
+  expect waiters.next_that_fits(ledger_with(0), cpu, 0) is none
+  expect waiters.next_that_fits(ledger_with(1), ram, 0) == 4
+}
+
+test "a resource is saved only from those behind a waiter that can't be passed" {
+  var waiters = waiting([(3, 0, 1), (2, 1, 0)])
+  expect not waiters.is_saved_before(cpu, 2)
+  expect waiters.is_saved_before(cpu, 3) and waiters.is_saved_before(ram, 3)
 
   expect waiters.remove(2).id == 2
-  expect waiters.next_ready(ledger_with(1), cpu, 0) == 3
-  expect waiters.next_ready(ledger_with(1), ram, 0) == 4
+  expect not waiters.is_saved_before(cpu, 3) and not waiters.is_saved_before(ram, 3)
 }
 
 test "a grant passes each earlier competitor once, however many resources they share" {

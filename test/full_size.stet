@@ -70,6 +70,24 @@ fn drop_all_but_one() -> Duration {
   }
 }
 
+// Each job waits behind one that can't be passed, and no two want the same memory.
+fn serve_different_bundles_at_once() -> Duration {
+  with Permits = Pool([("cpu", 50_000), ("memory", 1 << 40)]) {
+    holder = permits.acquire(Request { ..one("cpu"), bundle: [("cpu", 50_000)] }, 0s)
+    line = List.filled_by(50_000, at => {
+      job = Request { name: "job", bundle: [("cpu", 1), ("memory", at)], allowance: 5 }
+      permits.ask(if at % 2 == 0 { one("cpu") } else { job })
+    })
+
+    start = Clock.monotonic()
+    holder.release()
+
+    time = Clock.monotonic() - start
+    check(line.all(ticket => ticket.wait(0s)), "everyone is granted")
+    time
+  }
+}
+
 fn hand_over_beside_line(allowance: Size) -> Duration {
   with Permits = Pool([("gpu", 1), ("disk", 1)]) {
     _gpu = permits.acquire(one("gpu"), 0s)
@@ -102,6 +120,9 @@ fn main() -> u8 {
   }
 
   verdicts.push(is_quick("leaving in a shuffled order", drop_all_but_one(), 2s))
+  verdicts.push(
+    is_quick("one release for different bundles", serve_different_bundles_at_once(), 2s)
+  )
   for allowance in [0, 5] {
     time = hand_over_beside_line(allowance)
     verdicts.push(is_quick("handovers beside a line with allowance {allowance}", time, 500ms))
