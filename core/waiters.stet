@@ -160,8 +160,10 @@ pub fn Waiters.count_pass(edit self, granted: Int, bundle: Bundle) {
         == waiter.passes + Int(id < granted and bundles.overlap(bundle, waiter.bundle))
   }
 
-  var passed = Set<Int>()
-  for resource, _ in bundle { passed.extend(@wanting.before(resource, granted)) }
+  var passed = List<Int>()
+  for resource, _ in bundle { passed.append(@wanting.before(resource, granted)) }
+  passed.sort()
+  passed.dedup()
   for id in passed {
     edit waiter = @by_id[id]
     waiter.passes += 1
