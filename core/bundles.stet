@@ -62,6 +62,11 @@ pub fn listing(bundle: Bundle) -> Listing {
   amounts
 }
 
+pub proof fn same_listing_means_same_amounts(a: Bundle, b: Bundle) {
+  require listing(a) == listing(b)
+  claim every resource: Text { a.get(resource) == b.get(resource) }
+}
+
 pub spec fn overlap(a: Bundle, b: Bundle) -> Bool {
   any resource, _ in a { b.has(resource) }
 }

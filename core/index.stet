@@ -71,16 +71,5 @@ pub fn Index.find(self, key: read K, start: Int, is_wanted: pure fn(Int) -> Bool
   }
 
   ids = try @by_key.get(key)
-  for entry in ids.iter().at_least(start) {
-    invariant sorted.is_ascending(_rest.entries())
-    invariant every id: Int {
-      if ids.has(id) and id >= start and is_wanted(id) {
-        any later in _rest.entries() { later.key == id }
-      }
-    }
-
-    if is_wanted(entry.key) { return entry.key }
-  }
-
-  none
+  ids.iter().at_least(start).first_where(entry => is_wanted(entry.key))?.key
 }

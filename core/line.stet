@@ -24,7 +24,7 @@ pub type Line {
   claim every _, waiter in @waiters.by_id { is_in_good_standing(@ledger, waiter) }
 
   // Nobody waits without a reason.
-  claim every id, waiter in @waiters.by_id { @waiters.is_blocked(@ledger, id, waiter.bundle) }
+  claim all_are_blocked(@ledger, @waiters)
 
   claim every pub method { grants_within_capacity(old @ledger, @ledger) }
   claim every pub method except [add_resource, set_capacity] {
@@ -85,20 +85,50 @@ pub fn Line.set_capacity(edit self, resource: Str, capacity: Int) -> Resized fai
   if not @ledger.resources.has(resource) { fail Problem.unknown_resource(resource) }
   if capacity < 0 { fail Problem.negative_amount(resource) }
 
-  var refused = List<Int>(), agenda = Agenda()
-  for id, waiter in @waiters.by_id {
-    if amount_of(waiter.bundle, resource) > capacity { refused.push(id) }
-  }
-
-  refused.sort()
-  for id in refused {
-    waiter = @waiters.remove(id)
-    add_wanted(edit agenda, @waiters, waiter.bundle, 0)
-  }
-
-  agenda.add(resource, 0)
   @ledger.set_capacity(resource, capacity)
+  var agenda = Agenda()
+  agenda.add(resource, 0)
+
+  refused = wanting_more_than(@waiters, resource, capacity)
+  for at, id in refused {
+    invariant misses_nobody(agenda, @ledger, @waiters)
+    invariant every other: Int {
+      identical(
+        @waiters.by_id.get(other),
+        if refused[..at].has(other) { none } else { (old @waiters).by_id.get(other) },
+      )
+    }
+
+    _ = withdraw(edit @waiters, edit agenda, id)
+  }
+
+  prove every id in refused { not @waiters.by_id.has(id) and not @ledger.grants.has(id) }
   Resized { granted: serve(edit @ledger, edit @waiters, agenda), refused }
+}
+
+// Returns the waiters' ids, oldest first.
+fn wanting_more_than(waiters: Waiters, resource: Str, capacity: Int) -> List<Int> {
+  claim has_no_repeats(result)
+  claim every id: Int {
+    result.has(id)
+      == (waiters.by_id.get(id) is some(waiter) and amount_of(waiter.bundle, resource) > capacity)
+  }
+
+  var ids = List<Int>()
+  for id, waiter in waiters.by_id {
+    invariant has_no_repeats(ids)
+    invariant every i: Int {
+      ids.has(i)
+        == (not _rest.has(i)
+          and waiters.by_id.get(i) is some(seen)
+          and amount_of(seen.bundle, resource) > capacity)
+    }
+
+    if amount_of(waiter.bundle, resource) > capacity { ids.push(id) }
+  }
+
+  ids.sort()
+  ids
 }
 
 // Grants a request or puts it at the end of the line, and returns its id. One that may not wait is
@@ -158,8 +188,10 @@ pub fn Line.give_back(edit self, id: Int, part: Bundle) -> List<Int> fails Probl
   claim every _, waiter in old @waiters.by_id { @serves(waiter) }
 
   @ledger.give_back(id, part)
+  prove @ledger.grants.has(id) or all_are_blocked(@ledger, @waiters)
   var agenda = Agenda()
   add_wanted(edit agenda, @waiters, part, 0)
+  prove misses_nobody(agenda, @ledger, @waiters)
   serve(edit @ledger, edit @waiters, agenda)
 }
 
@@ -175,14 +207,56 @@ pub fn Line.leave(edit self, id: Int) -> List<Int> {
   if @ledger.grants.get(id) is some(holder) {
     add_wanted(edit agenda, @waiters, holder.bundle, 0)
     @ledger.release(id)
+    prove misses_nobody(agenda, @ledger, @waiters)
   } else if @waiters.by_id.has(id) {
-    waiter = @waiters.remove(id)
-
-    // A waiter only holds up later ones, and only if it can't be passed.
-    if not waiter.can_be_passed() { add_wanted(edit agenda, @waiters, waiter.bundle, id) }
+    _ = withdraw(edit @waiters, edit agenda, id)
   }
 
-  serve(edit @ledger, edit @waiters, agenda)
+  // The request can't be granted again. Without these two steps, the proof takes minutes.
+  prove not @waiters.by_id.has(id) and not @ledger.grants.has(id)
+  granted = serve(edit @ledger, edit @waiters, agenda)
+  prove not @ledger.grants.has(id) and not granted.has(id)
+  granted
+}
+
+// Takes a waiter out of the line, and has those that it held up looked at.
+fn withdraw(edit waiters: Waiters, edit agenda: Agenda, id: Int) -> Waiter {
+  proved require waiters.by_id.has(id)
+  claim identical(result, (old waiters).by_id[id]) and not waiters.by_id.has(id)
+  claim every other: Int {
+    other == id or identical(waiters.by_id.get(other), (old waiters).by_id.get(other))
+  }
+
+  claim every ledger: Ledger {
+    if misses_nobody(old agenda, ledger, old waiters) { misses_nobody(agenda, ledger, waiters) }
+  }
+
+  claim every ledger: Ledger {
+    every other, earlier in waiters.by_id {
+      if other < id and (old waiters).is_blocked(ledger, other, earlier.bundle) {
+        waiters.is_blocked(ledger, other, earlier.bundle)
+      }
+    }
+  }
+
+  waiter = waiters.remove(id)
+
+  // A waiter only holds up later ones, and only if it can't be passed.
+  if not waiter.can_be_passed() { add_wanted(edit agenda, waiters, waiter.bundle, id) }
+  prove every ledger: Ledger {
+    every other, later in waiters.by_id {
+      if (old waiters).is_blocked(ledger, other, later.bundle) {
+        waiters.is_blocked(ledger, other, later.bundle)
+          or (other > id and any resource, _ in later.bundle { waiter.saves(resource) })
+      }
+    }
+  }
+
+  prove every other, later in waiters.by_id {
+    (old waiters).by_id.has(other) and identical((old waiters).by_id[other], later)
+  }
+
+  waiter
 }
 
 // Has the waiters for each of the bundle's resources looked at, from `start` on.
@@ -208,8 +282,10 @@ fn add_wanted(edit agenda: Agenda, waiters: Waiters, bundle: Bundle, start: Int)
 // back, since granting a request never helps an earlier one.
 fn serve(edit ledger: Ledger, edit waiters: Waiters, take agenda: Agenda) -> List<Int> {
   proved require every _, waiter in waiters.by_id { is_in_good_standing(ledger, waiter) }
+  proved require every id, _ in waiters.by_id { id < Int.max_value() }
   proved require misses_nobody(agenda, ledger, waiters)
-  claim every id, waiter in waiters.by_id { waiters.is_blocked(ledger, id, waiter.bundle) }
+  claim all_are_blocked(ledger, waiters)
+  claim if all_are_blocked(old ledger, old waiters) { identical(ledger, old ledger) }
   claim only_serves(old ledger, old waiters, ledger, waiters)
   claim lists_new_grants(result, old ledger, ledger)
 
@@ -218,6 +294,15 @@ fn serve(edit ledger: Ledger, edit waiters: Waiters, take agenda: Agenda) -> Lis
     invariant misses_nobody(agenda, ledger, waiters)
     invariant only_serves(old ledger, old waiters, ledger, waiters)
     invariant lists_new_grants(granted, old ledger, ledger)
+    invariant if all_are_blocked(old ledger, old waiters) {
+      identical(ledger, old ledger) and identical(waiters, old waiters)
+    }
+
+    prove every other, later in waiters.by_id {
+      waiters.is_blocked(ledger, other, later.bundle)
+        or (other >= start
+          and (later.bundle.has(resource) or any r, _ in later.bundle { agenda.covers(r, other) }))
+    }
 
     if waiters.is_saved_before(resource, start) { continue }
 
@@ -229,9 +314,14 @@ fn serve(edit ledger: Ledger, edit waiters: Waiters, take agenda: Agenda) -> Lis
     } else if waiters.must_wait(ledger, id, waiters.by_id[id].bundle) {
       agenda.add(resource, id + 1)
     } else {
-      // What was saved for this waiter isn't any more, and there may be room for the next too.
-      waiter = waiters.remove(id)
-      add_wanted(edit agenda, waiters, waiter.bundle, id)
+      agenda.add(resource, id)  // There may be room for the next too.
+      prove misses_nobody(agenda, ledger, waiters)
+      waiter = withdraw(edit waiters, edit agenda, id)
+      prove every other, earlier in waiters.by_id {
+        other > id or waiters.is_blocked(ledger, other, earlier.bundle)
+      }
+
+      prove misses_nobody(agenda, ledger, waiters)
       grant(edit ledger, edit waiters, waiter)
       granted.push(id)
     }
@@ -244,10 +334,29 @@ fn serve(edit ledger: Ledger, edit waiters: Waiters, take agenda: Agenda) -> Lis
 fn grant(edit ledger: Ledger, edit waiters: Waiters, take request: Waiter) {
   proved require not waiters.is_blocked(ledger, request.id, request.bundle)
   proved require not ledger.grants.has(request.id)
+  proved require every _, waiter in waiters.by_id { is_in_good_standing(ledger, waiter) }
 
   // Of those that could be granted, the oldest goes first.
   proved require every id, waiter in waiters.by_id {
     id > request.id or (id < request.id and waiters.is_blocked(ledger, id, waiter.bundle))
+  }
+
+  claim every _, waiter in waiters.by_id { is_in_good_standing(ledger, waiter) }
+  claim every id: Int { waiters.by_id.has(id) == (old waiters).by_id.has(id) }
+  claim every id, waiter in (old waiters).by_id { is_same_request(waiters.by_id[id], waiter) }
+  claim identical(ledger.history, (old ledger).history + [((old request).id, (old request).bundle)])
+  claim ledger.grants.has((old request).id) and is_served(ledger, waiters, old request)
+  claim every id: Int {
+    id == (old request).id or identical(ledger.grants.get(id), (old ledger).grants.get(id))
+  }
+
+  claim grants_within_capacity(old ledger, ledger) and only_grants(old ledger, ledger)
+
+  // A grant never helps anyone else.
+  claim every id, waiter in waiters.by_id {
+    if (old waiters).is_blocked(old ledger, id, waiter.bundle) {
+      waiters.is_blocked(ledger, id, waiter.bundle)
+    }
   }
 
   Waiter { id, name, bundle, .. } = take request

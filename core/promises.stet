@@ -61,6 +61,10 @@ spec fn is_in_good_standing(ledger: Ledger, waiter: Waiter) -> Bool {
     and waiter.passes == times_passed(ledger, waiter)
 }
 
+spec fn all_are_blocked(ledger: Ledger, waiters: Waiters) -> Bool {
+  every id, waiter in waiters.by_id { waiters.is_blocked(ledger, id, waiter.bundle) }
+}
+
 // Each waiter that could be granted will be looked at.
 spec fn misses_nobody(agenda: Agenda, ledger: Ledger, waiters: Waiters) -> Bool {
   every id, waiter in waiters.by_id {

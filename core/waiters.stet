@@ -98,7 +98,11 @@ pub fn Waiters.remove(edit self, id: Int) -> Waiter {
   was_front = @crowds.oldest(crowd) == id
   @crowds.remove(crowd, id)
   if was_front {
-    if @crowds.oldest(crowd) is some(next) { file(edit @fronts, waiter.bundle, next) }
+    if @crowds.oldest(crowd) is some(next) {
+      proof bundles.same_listing_means_same_amounts(waiter.bundle, @by_id[next].bundle)
+      file(edit @fronts, waiter.bundle, next)
+    }
+
     unfile(edit @fronts, waiter.bundle, id)
   }
 
@@ -144,7 +148,38 @@ pub fn Waiters.next_that_fits(self, ledger: Ledger, resource: Text, start: Int) 
     }
   }
 
-  @fronts.find(resource, start, id => ledger.fits(@by_id[id].bundle))
+  prove every id, waiter in @by_id {
+    if waiter.bundle.has(resource) and not @is_blocked(ledger, id, waiter.bundle) {
+      @crowds.oldest(listing(waiter.bundle)) is some(front)
+        and start <= front <= id
+        and @fronts.has(resource, front)
+        and ledger.fits(@by_id[front].bundle)
+    }
+  } by {
+    front_is_ready_too(self, ledger, id)
+  }
+
+  @fronts.find(resource, start, id => @by_id.get(id) is some(front) and ledger.fits(front.bundle))
+}
+
+// Whatever blocks a crowd's front blocks the rest of it too.
+proof fn front_is_ready_too(waiters: Waiters, ledger: Ledger, id: Int) {
+  require waiters.by_id.has(id)
+
+  spec bundle = waiters.by_id[id].bundle
+
+  require not waiters.is_blocked(ledger, id, bundle)
+
+  claim waiters.crowds.oldest(listing(bundle)) is some(front)
+    and front <= id
+    and waiters.by_id.get(front) is some(first)
+    and not waiters.is_blocked(ledger, front, first.bundle)
+    and every resource, _ in bundle { waiters.fronts.has(resource, front) }
+
+  prove waiters.crowds.has(listing(bundle), id)
+  if waiters.crowds.oldest(listing(bundle)) is some(front) {
+    bundles.same_listing_means_same_amounts(bundle, waiters.by_id[front].bundle)
+  }
 }
 
 // Counts a grant against the allowance of each earlier waiter that competes for its bundle.
@@ -160,15 +195,48 @@ pub fn Waiters.count_pass(edit self, granted: Int, bundle: Bundle) {
         == waiter.passes + Int(id < granted and bundles.overlap(bundle, waiter.bundle))
   }
 
-  var passed = List<Int>()
-  for resource, _ in bundle { passed.append(@wanting.before(resource, granted)) }
-  passed.sort()
-  passed.dedup()
-  for id in passed {
+  passed = @competitors_before(granted, bundle)
+  for at, id in passed {
+    invariant every i: Int { @by_id.has(i) == (old @by_id).has(i) }
+    invariant every i, waiter in old @by_id {
+      is_same_request(@by_id[i], waiter)
+        and @by_id[i].passes == waiter.passes + Int(passed[..at].has(i))
+    }
+
+    invariant every resource: Text {
+      every i: Int {
+        @saving.has(resource, i) == (@by_id.get(i) is some(waiter) and waiter.saves(resource))
+      }
+    }
+
     edit waiter = @by_id[id]
     waiter.passes += 1
     if not waiter.can_be_passed() { file(edit @saving, waiter.bundle, id) }
   }
+}
+
+fn Waiters.competitors_before(self, end: Int, bundle: Bundle) -> List<Int> {
+  claim every later in 0..result.size {
+    every earlier in 0..later { result[earlier] < result[later] }
+  }
+
+  claim every id: Int {
+    result.has(id)
+      == (id < end and @by_id.get(id) is some(waiter) and bundles.overlap(bundle, waiter.bundle))
+  }
+
+  var ids = List<Int>()
+  for resource, _ in bundle {
+    invariant every id: Int {
+      ids.has(id) == (id < end and any r, _ in bundle { not _rest.has(r) and @wanting.has(r, id) })
+    }
+
+    ids.append(@wanting.before(resource, end))
+  }
+
+  ids.sort()
+  ids.dedup()
+  ids
 }
 
 fn file(edit index: Index<Text>, bundle: Bundle, id: Int) {
@@ -178,7 +246,16 @@ fn file(edit index: Index<Text>, bundle: Bundle, id: Int) {
     }
   }
 
-  for resource, _ in bundle { index.add(resource, id) }
+  for resource, _ in bundle {
+    invariant every r: Text {
+      every i: Int {
+        index.has(r, i)
+          == ((old index).has(r, i) or (i == id and bundle.has(r) and not _rest.has(r)))
+      }
+    }
+
+    index.add(resource, id)
+  }
 }
 
 fn unfile(edit index: Index<Text>, bundle: Bundle, id: Int) {
@@ -189,5 +266,14 @@ fn unfile(edit index: Index<Text>, bundle: Bundle, id: Int) {
     }
   }
 
-  for resource, _ in bundle { index.remove(resource, id) }
+  for resource, _ in bundle {
+    invariant every r: Text {
+      every i: Int {
+        index.has(r, i)
+          == ((old index).has(r, i) and not (i == id and bundle.has(r) and not _rest.has(r)))
+      }
+    }
+
+    index.remove(resource, id)
+  }
 }
