@@ -176,7 +176,6 @@ proof fn front_is_ready_too(waiters: Waiters, ledger: Ledger, id: Int) {
     and not waiters.is_blocked(ledger, front, first.bundle)
     and every resource, _ in bundle { waiters.fronts.has(resource, front) }
 
-  prove waiters.crowds.has(listing(bundle), id)
   if waiters.crowds.oldest(listing(bundle)) is some(front) {
     bundles.same_listing_means_same_amounts(bundle, waiters.by_id[front].bundle)
   }
