@@ -232,6 +232,21 @@ test "waiters for one bundle pass a larger one only until its allowance runs out
   expect big.wait(0s) and not s3.wait(0s)
 }
 
+test "waiters that list one bundle differently take turns, and each hears of it in its own order"
+    with Permits = Pool([("cpu", 1), ("disk", 1)]) {
+  both = Request { name: "ann", bundle: [("cpu", 1), ("disk", 1)], allowance: 5 }
+  ann = acquire(both, 0s)
+  bo = ask(Request { ..both, name: "bo" })
+  cy = ask(Request { name: "cy", bundle: [("disk", 1), ("cpu", 1)], allowance: 0 })
+  expect described(bo) == ["ann holds 1 cpu and 1 disk"]
+  expect described(cy) == ["ann holds 1 disk and 1 cpu"]
+
+  ann.release()
+  expect bo.wait(0s) and not cy.wait(0s)
+  bo.collect(0s).release()
+  expect cy.wait(0s)
+}
+
 test "dropping a ticket frees a bundle that was never collected" with Permits = Pool([("cpu", 1)]) {
   ann = acquire(cpus("ann", 1), 0s)
   ticket = ask(cpus("bo", 1))
@@ -320,7 +335,7 @@ test "the pool remembers nothing of requests that have ended" {
   pool.set_capacity("cpu", 1)
   for _, key in reverse keys { pool.leave(key) }
   expect pool.to_wake.is_empty() and pool.refusals.is_empty()
-  expect pool.line.waiters.by_id.is_empty() and pool.line.ledger.grants.is_empty()
+  expect pool.line.waiters == Line().waiters and pool.line.ledger.grants.is_empty()
 }
 
 const wrong_pool = "a ticket or a grant was used under another pool"

@@ -1,6 +1,6 @@
 // Compares the line with the slow model.
 
-import ./model { Amounts, Model, Request, Step, Steps, busy_steps, names }
+import ./model { Amounts, Model, Request, Step, Steps, busy_steps, crowded_steps, names }
 import ../core/blockers
 import ../core/bundles
 import ../core/line { Line }
@@ -81,4 +81,8 @@ test "the line agrees with the model" (steps: Steps) { compare(steps) }
 
 test "the line agrees with the model over a long, busy run" (seed: u32) {
   compare(busy_steps(seed))
+}
+
+test "the line agrees with the model when many want the same bundles" (seed: u32) {
+  compare(crowded_steps(seed))
 }

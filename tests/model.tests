@@ -143,3 +143,23 @@ pub fn busy_steps(seed: u32) -> List<Step> {
 
   steps
 }
+
+// In these steps callers choose from a few bundles, so many wait for the same one, and they leave
+// from anywhere in the line.
+pub fn crowded_steps(seed: u32) -> List<Step> {
+  var rng = random.new(seed), steps = List<Step>()
+  choices = List.filled_by(1 + rng.below(4), _ => random_amounts(edit rng, 3))
+  for _ in 0..80 {
+    amounts = choices[rng.below(choices.size)]
+    steps.push(match rng.below(16) {
+      0..=7 => :ask(amounts, rng.below(6))
+      8..=10 => :leave(u8(rng.below(3)))
+      11..=12 => :leave(u8(rng.below(256)))
+      13 => :give_back(u8(rng.below(3)), random_amounts(edit rng, 1))
+      14 => :try_now(random_amounts(edit rng, 1), 0)
+      else => :resize(rng.below(3), 2 + rng.below(5))
+    })
+  }
+
+  steps
+}
