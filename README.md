@@ -53,7 +53,28 @@ Calls fail with a `permits.Problem`: `:timed_out`, `:canceled`, or one of `:too_
 - **Dropping a grant or a ticket releases it,** and so does a panic in the work that owns it. So keep it in a variable, since `_ = permits.acquire(…)` gives it straight back.
 - **Two requests compete if they want any of the same resource.** Only a competitor can block a request, though it may be waiting for something else itself. An allowance of 0 means that no later competitor goes first.
 - **Ask for all that you need in one bundle.** If you ask again while you hold a grant, you may be put behind a request that's waiting for that grant, until one of you times out.
-- **A call that affects a waiter takes time in proportion to the whole line,** and other callers wait for it. That goes for a release of what a waiter wants, a timeout, a change of capacity, and each grant that passes a waiter. A resource that nobody is waiting for is quick to use, however long the line is. On our machine, acquiring and releasing takes 0.3 µs with no line. Serving a line of 10,000 takes 2 s in all, and one of 50,000 takes a minute.
+
+## Long lines
+- **A crowd that waits for one bundle costs each member about the same, however large it is.** That goes for being served, timing out and leaving, in any order and with any allowances.
+- **A line doesn't slow a call that it has nothing to do with.** That's one that competes neither with the request nor with any waiter that it affects.
+
+These limits remain, and other callers wait while a call runs:
+- A grant takes time in proportion to the waiters that it passes.
+- A call that frees a resource, or a waiter that leaves once its allowance has run out, may look at one waiter for each different bundle that competes. So serving a line takes time in the square of its length if no two want the same bundle. Rounding amounts to a few sizes avoids that.
+- A change of capacity and a list of blockers take time in proportion to the whole pool.
+
+| On our machine | Time |
+|-|-|
+| Acquiring and releasing, with no line | 0.2 µs |
+| Handing a resource to one waiter, with or without 20,000 waiting for another | 1 µs |
+| Serving a line of 50,000 for one bundle, or all of them leaving | 0.1 s |
+| 50,000 tasks that each hold 1 of 8 cpu for 1 ms | 7 s, nearly all of it their own |
+| Telling the last of 50,000 tasks that its timeout of 1 s is up | 1.1 s from the start |
+| Serving a line of 50,000 for 100 different bundles | 0.3 s |
+| Serving a line in which no two want the same bundle | 0.3 s for 5,000, and 50 s for 50,000 |
+| One grant that passes 50,000 waiters | 1 ms |
+| A change of capacity, with 50,000 waiting | 1 ms, or 30 ms if it refuses them all |
+| Listing 50,000 blockers | 5 ms |
 
 ## What's proved
 These are proved of the pool, for any sequence of calls. A bundle here is the list that its caller wrote, with repeats added up.
@@ -62,6 +83,7 @@ These are proved of the pool, for any sequence of calls. A bundle here is the li
 - A request with a timeout of 0s never stands in line. The pool grants it if its bundle is free and isn't saved for a waiter, and otherwise refuses it.
 - A waiter holds nothing. It stays in line until it gets its whole bundle, leaves, or is refused by a shrink below what it wants. That refusal names the resource that shrank, and stands until the ticket is dropped.
 - No waiter is passed by later, competing requests more often than its allowance.
+- Of the waiters that could be granted, the oldest goes first.
 - A grant changes only when its own holder gives some back or releases it. A change of capacity never alters one.
 - A request waits only if some of its bundle isn't free, or is saved for an earlier waiter whose allowance has run out. The first in line is always waiting for something that's held.
 - A waiter always has a blocker. Its blockers are exactly the holders of what it lacks and the earlier waiters that it may not pass, each once and oldest first, with their true names and amounts.
@@ -81,8 +103,8 @@ The proofs are about one call at a time. They say nothing about time, or that a 
 - That a wake reaches the tasks that are waiting, and that timeouts and cancels end a wait when they should, and no sooner.
 - That `release`, a drop, a timeout, a panic or a memory limit gives up the request. What the pool then does is proved.
 - Which Problem a refused call fails with, apart from a shrink's.
-- The order in which waiters are granted when several fit, and that a blocker's amounts name each resource once.
-- That a resource that nobody is waiting for stays quick to use beside a long line.
+- That a blocker's amounts name each resource once.
+- That a large crowd stays quick, and that a line doesn't slow calls that it has nothing to do with. The scripts in test/ time both.
 - That a pool tells its own tickets and grants from another's.
 
 Both the line and the public calls are compared with a slow model, and simulations race callers on several cores.

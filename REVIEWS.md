@@ -11,7 +11,7 @@ I read the spec against the code and the claims, tried slips against the prover,
 `wait`, `collect` and `acquire` could fail for no reason, and `give_back` could change the holder's name, with every claim still proved. The code did neither, and claims now rule them out. How long a wait lasts, and which Problem it fails with, are still only tested.
 
 ### For the owner to decide
-NOTES.md has the alternatives, under its open questions.
+These have since been settled. README.md has today's timings for long lines, and NOTES.md has the rest as rules.
 - **Long lines are still slow.** With 20,000 waiting:
 
   | Work | Time |

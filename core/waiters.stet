@@ -86,6 +86,7 @@ pub fn Waiters.add(edit self, take waiter: Waiter) {
   @by_id[id] = waiter
 }
 
+// If it was its crowd's front, the next member takes over.
 pub fn Waiters.remove(edit self, id: Int) -> Waiter {
   proved require @by_id.has(id)
   claim identical(result, (old @by_id)[id]) and not @by_id.has(id)

@@ -1,4 +1,4 @@
-// Runs lines as long as users have them, and holds each to the time that its owner asked for.
+// Runs lines as long as users have them. The time limits leave room for a busy machine.
 
 import permits { Grant, Permits, Pool, Request, Ticket }
 import random
