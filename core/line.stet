@@ -289,6 +289,9 @@ fn serve(edit ledger: Ledger, edit waiters: Waiters, take agenda: Agenda) -> Lis
   claim only_serves(old ledger, old waiters, ledger, waiters)
   claim lists_new_grants(result, old ledger, ledger)
 
+  // `grant` requires that the oldest goes first, so nothing may go round it.
+  claim never uses Ledger.grant except [grant]
+
   var granted = List<Int>()
   while agenda.pop() is some((start, resource)) {
     invariant misses_nobody(agenda, ledger, waiters)
