@@ -8,21 +8,29 @@ None.
 2. I get my whole bundle at once, and hold none of it while I wait.
 3. Later requests that compete with mine go ahead of it no more often than my allowance.
 4. Nobody takes my grant away, even by shrinking the capacity.
-5. I don't wait if my bundle fits and none of it is being saved for an earlier request.
+5. I don't wait if my bundle fits and it competes with no earlier waiter whose allowance has run out.
 6. Nothing is lost or returned twice, even if I time out, am canceled or panic. The one exception is a ticket or a grant that's used or dropped under another pool, which panics and doesn't return it.
 7. If I'm waiting, I can learn who is blocking me, and it's always somebody.
-8. A crowd that waits for one bundle costs each of its members about the same, however large it is. That goes for being served, timing out and leaving, in any order and with any allowances. A line can reach 50,000.
-9. A line that has nothing to do with my request doesn't slow me down. That's one that competes neither with my request nor with any waiter that it affects. Only a change of capacity and a list of blockers may look through the whole pool.
+8. A crowd that waits for one bundle costs each of its members about the same, however large it is. That goes for being served, timing out and leaving, in any order, with any allowances, and whichever of them lend. A line can reach 50,000.
+9. A line that has nothing to do with my request doesn't slow me down. That's one that competes neither with my request nor with any waiter that it affects. Only a change of capacity and a list of blockers may look through the whole pool. A grant may look through the waiters that it goes ahead of, even lenders that it doesn't compete with, and asking what's available may look through those that want the resource.
+10. If I lend and my allowance has run out, no later request is granted a resource that I want unless it leaves my whole amount of it free.
+11. If I lend, a request that leaves enough for me neither waits for me nor uses my allowance.
+12. If nobody lends, the rules for lenders change no answer.
 
 ## Other rules
 - Grants that were made before a shrink may come to more than the new capacity. None of that resource is granted until enough has come back.
 - A request that's larger than the capacity is refused: at once if it's new, or by the shrink if it was waiting. It stays refused, even if the capacity grows again.
-- Any two requests that name the same resource compete, however plentiful it is.
+- A waiter that doesn't lend competes with every later request that names one of its resources, however plentiful it is. A request doesn't lend unless it says so.
+- A waiter that lends competes with a later request for a resource only if both want it, and granting the later one would leave less of it free than the lender wants. What's free is the capacity less what's held, and never below 0.
+- Competing is judged once for each grant, by what's free just before it, and for each lender alone. What was lent is an ordinary grant.
 - A holder that asks again is a new request, with no special place in line.
 - When several waiters could be granted, the oldest goes first.
 - In a bundle, a resource that's named twice has its amounts added up, and an amount of 0 is left out. An empty bundle is granted at once.
 - A call that's refused changes nothing.
-- Blockers are listed oldest first. They're all the holders of each resource that the waiter lacks, and all the earlier, competing waiters whose allowances have run out.
+- Blockers are listed oldest first. They're all the holders of each resource that the waiter lacks, and all the earlier waiters whose allowances have run out and that compete with it right now, with just the resources that they compete for.
+- A waiter that lacks room for a resource competes for it with every earlier lender that wants it, since it couldn't leave them any.
+- A ticket tells how much of its allowance is left, and answers nothing once it's granted or refused.
+- What's available of a resource is the most that a new request for it alone would be granted right now, or 0. An unknown resource has no answer.
 - A task that's already canceled or past its deadline can't join the line, even for a bundle that's free.
 - A negative timeout counts as 0s.
 - An `acquire` with 0s that's turned away holds nobody up. It lets other tasks run before it fails, so a loop of them doesn't starve the holders.
