@@ -41,6 +41,7 @@ demo/main.stet is a whole program, which `stet run demo/main.stet` runs.
 | `ticket.wait(time)` | Says whether the bundle was granted in that time, and keeps the place in line |
 | `ticket.collect(timeout)` | Returns the Grant, or leaves the line and fails |
 | `ticket.blockers()` | Lists the requests that hold what this one lacks (`:holds`), and the earlier ones that it may not pass (`:goes_first`), with their names, ids and amounts |
+| `ticket.allowance_left()` | How many more competing requests may go ahead of this one, or none once it's granted or refused |
 | `ticket.id()`, `grant.id()` | The id by which a blocker refers to the request |
 | `grant.give_back(part)`, `grant.release()` | Return part of the bundle, or all that's left |
 | `grant.held(resource)` | How much the grant still holds |

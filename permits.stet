@@ -143,6 +143,14 @@ pub fn Ticket.blockers(self) -> List<Blocker> uses Permits {
   Permits.blockers(@entry.key.checked())
 }
 
+// How many more competing requests may go ahead of this one, or none if the wait is over.
+pub fn Ticket.allowance_left(self) -> Int? uses Permits {
+  claim before Permits.allowance_left(used) { used.was_checked() }
+  claim any Permits.allowance_left(used) returned left { used == @entry.key and left == result }
+
+  Permits.allowance_left(@entry.key.checked())
+}
+
 // The id by which a Blocker refers to this request. Its grant has the same one.
 pub fn Ticket.id(self) -> Int { @entry.key.id }
 
@@ -351,6 +359,16 @@ internal fn Pool.blockers(self, key: Key) -> List<Blocker> {
   claim result.is_empty() == not @line.is_waiting(key.id)
 
   blockers.of(@line, key.id)
+}
+
+internal fn Pool.allowance_left(self, key: Key) -> Int? {
+  claim (result is not none) == @line.is_waiting(key.id)
+  claim if result is some(left) and @line.waiters.by_id.get(key.id) is some(waiter) {
+    left >= 0 and left == waiter.allowance - line.times_passed(@line.ledger, waiter)
+  }
+
+  waiter = try @line.waiters.by_id.get(key.id)
+  waiter.allowance - waiter.passes
 }
 
 internal fn Pool.held_by(self, key: Key, resource: Str) -> Int {

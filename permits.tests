@@ -76,6 +76,21 @@ test "a request is passed exactly as often as its caller allowed"
   expect not is_free(1)
 }
 
+test "a ticket tells how much of its allowance is left, until it's granted or refused"
+    with Permits = Pool([("cpu", 3)]) {
+  ann = acquire(cpus("ann", 2), 0s)
+  bo = ask(cpus("bo", 2, 2))
+  cy = ask(cpus("cy", 3, 5))
+  expect bo.allowance_left() == 2 and cy.allowance_left() == 5
+  expect is_free(1) and is_free(1) and not is_free(1)
+  expect bo.allowance_left() == 0 and cy.allowance_left() == 3
+
+  ann.release()
+  expect bo.allowance_left() is none and cy.allowance_left() == 3
+  Permits.set_capacity("cpu", 2)
+  expect cy.allowance_left() is none
+}
+
 test "a wait lasts exactly as long as its timeout" with Permits = Pool([("cpu", 1)]) {
   sim.set_max_delay(0ms)
   timeout = each(0s - 1s, 0s, 1ms, 24h * 400)
@@ -340,7 +355,7 @@ test "the pool remembers nothing of requests that have ended" {
 
 const wrong_pool = "a ticket or a grant was used under another pool"
 
-type Use = give_back | held | wait | blockers
+type Use = give_back | held | wait | blockers | allowance_left
 
 // The two pools use the same ids, so a call that got through would reach a stranger's request.
 test "a grant or a ticket can't be used under another pool" with Permits = Pool([("cpu", 1)]) {
@@ -357,6 +372,7 @@ test "a grant or a ticket can't be used under another pool" with Permits = Pool(
       :held => { _ = grant.held("cpu") }
       :wait => { _ = ticket.wait(0s) }
       :blockers => { _ = ticket.blockers() }
+      :allowance_left => { _ = ticket.allowance_left() }
     }) fails tasks.StopReport { .. }
 
     expect runtime.last_stop() is some(stop) and stop.message == wrong_pool

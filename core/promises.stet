@@ -88,7 +88,7 @@ spec fn only_serves(before: Ledger, waiting: Waiters, after: Ledger, left: Waite
 }
 
 // This counts the grants themselves, and doesn't rely on the waiter's own counter.
-spec fn times_passed(ledger: Ledger, waiter: Waiter) -> Int {
+pub spec fn times_passed(ledger: Ledger, waiter: Waiter) -> Int {
   ledger.history.count(past => past.0 > waiter.id and bundles.overlap(past.1, waiter.bundle))
 }
 

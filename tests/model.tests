@@ -55,6 +55,10 @@ fn would_pass(later: Request, earlier: Request) -> Bool {
     and [0, 1, 2].any(resource => later.amounts[resource] > 0 and earlier.amounts[resource] > 0)
 }
 
+pub fn Request.allowance_left(self) -> Int? {
+  if @state == :waiting { @allowance - @passers.size } else { none }
+}
+
 fn Request.amounts_of(self, resources: [Int]) -> List<(Text, Int)> {
   resources.filter(at => @amounts[at] > 0).map(at => (copy names[at], Int(@amounts[at])))
 }

@@ -114,9 +114,10 @@ fn Callers.expect_same(self, model: Model) {
     if model.requests.first_where(request => request.id == ticket.id()) is some(request) {
       expect ticket.wait(0s) == (request.state == :granted)
       expect ticket.blockers() == model.blockers(request)
+      expect ticket.allowance_left() == request.allowance_left()
     } else {
       expect ticket.wait(0s) fails problem and problem == @refusals[ticket.id()]
-      expect ticket.blockers() == []
+      expect ticket.blockers() == [] and ticket.allowance_left() is none
     }
   }
 
