@@ -48,6 +48,7 @@ demo/main.stet is a whole program, which `stet run demo/main.stet` runs.
 | `Permits.set_capacity(resource, n)` | Grows or shrinks a resource. Grants are kept, and waiters that want more than `n` fail with `:too_large` |
 | `Permits.add_resource(resource, n)` | Adds a resource to the pool |
 | `Permits.usage(resource)` | Returns its `capacity` and how much is `held`, which is more for a while after a shrink |
+| `Permits.available(resource)` | The most that a new request for that resource alone would be granted right now, which may be 0, or none if there's no such resource |
 
 Calls fail with a `permits.Problem`: `:timed_out`, `:canceled`, or one of `:too_large`, `:unknown_resource`, `:duplicate_resource`, `:negative_amount` and `:not_held`, which name the resource.
 

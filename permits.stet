@@ -317,6 +317,19 @@ pub fn Pool.usage(self, resource: Str) -> Usage? {
   @line.ledger.resources.get(resource)
 }
 
+// Returns the most that a new request for this resource alone would be granted right now, which may
+// be 0, or none if there's no such resource.
+pub fn Pool.available(self, resource: Str) -> Count? {
+  claim (result is not none) == @line.ledger.resources.has(resource)
+  claim if result is some(most) {
+    every amount: Int {
+      if amount >= 0 { @line.is_free(resource, amount) == (amount <= most) }
+    }
+  }
+
+  if @line.ledger.resources.has(resource) { @line.available(resource) } else { none }
+}
+
 internal fn Pool.ask(edit self, request: Request, may_wait: Bool) -> Key fails Problem uses tasks {
   claim succeeds
     == (is_well_formed(request.bundle) and every resource: Text {

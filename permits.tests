@@ -91,6 +91,19 @@ test "a ticket tells how much of its allowance is left, until it's granted or re
   expect cy.allowance_left() is none
 }
 
+test "what's available is what's free, unless it's saved for a waiter"
+    with Permits = Pool([("cpu", 5)]) {
+  _grant = acquire(cpus("ann", 2), 0s)
+  large = ask(cpus("large", 5, 1))
+  expect Permits.available("cpu") == 3 and large.allowance_left() == 1
+  expect is_free(3) and Permits.available("cpu") == 0
+
+  _ = take large
+  expect Permits.available("cpu") == 3
+  Permits.set_capacity("cpu", 1)
+  expect Permits.available("cpu") == 0 and Permits.available("disk") is none
+}
+
 test "a wait lasts exactly as long as its timeout" with Permits = Pool([("cpu", 1)]) {
   sim.set_max_delay(0ms)
   timeout = each(0s - 1s, 0s, 1ms, 24h * 400)

@@ -47,6 +47,13 @@ pub fn Ledger.held(self, resource: Str) -> Count {
   @resources.get(resource)?.held else 0
 }
 
+// After a shrink this is 0, until enough has come back.
+pub fn Ledger.free(self, resource: Str) -> Count {
+  claim result == max(@capacity(resource) - @held(resource), 0)
+
+  max(@capacity(resource) - @held(resource), 0)
+}
+
 pub fn Ledger.has_room(self, resource: Str, amount: Int) -> Bool {
   claim result == (@held(resource) + amount <= @capacity(resource))
 

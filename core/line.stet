@@ -171,6 +171,15 @@ pub fn Line.ask(
   id
 }
 
+// The most of a resource that a new request for it alone would be granted.
+pub fn Line.available(self, resource: Str) -> Count {
+  claim every amount: Int {
+    if amount >= 0 { @is_free(resource, amount) == (amount <= result) }
+  }
+
+  if @waiters.is_saved_before(resource, @next_id) { 0 } else { @ledger.free(resource) }
+}
+
 // Returns part of a grant. The result has the ids of the waiters that were granted because of it.
 pub fn Line.give_back(edit self, id: Int, part: Bundle) -> List<Int> fails Problem {
   claim if succeeds { lists_new_grants(result, old @ledger, @ledger) }

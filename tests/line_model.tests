@@ -58,6 +58,7 @@ fn compare(steps: [Step]) {
     expect line.ledger.grants.size == model.requests.size - waiting.size
     for resource, name in names {
       expect line.ledger.capacity(name) - line.ledger.held(name) == model.free(resource)
+      expect line.available(name) == model.available(resource)
     }
 
     for request in model.requests {

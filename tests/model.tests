@@ -90,6 +90,17 @@ pub fn Model.refusal_now(self, amounts: Amounts) -> Problem? {
   if @blockers(latest).is_empty() { none } else { :timed_out }
 }
 
+// Tries each amount of the resource that's free, and returns the most that nobody would block.
+pub fn Model.available(self, resource: Int) -> Int {
+  spent = @requests.filter(request => request.allowance_left() == 0)
+  var most = 0
+  for amount in 1..=@free(resource) {
+    if not spent.any(waiter => waiter.amounts[resource] > 0) { most = amount }
+  }
+
+  most
+}
+
 // Grants the oldest request that nobody blocks, until there's none. Returns their ids.
 pub fn Model.settle(edit self) -> List<Int> {
   var granted = List<Int>()

@@ -108,6 +108,7 @@ fn Callers.expect_same(self, model: Model) {
   for resource, name in names {
     capacity = model.capacities[resource]
     expect Permits.usage(name) == Usage { capacity, held: capacity - model.free(resource) }
+    expect Permits.available(name) == model.available(resource)
   }
 
   for ticket in @tickets {
