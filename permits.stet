@@ -31,8 +31,10 @@ pub type Problem = problems.Problem
 pub locked port Permits = Pool
 
 // `name` identifies the request to those that it blocks, and needn't be unique. `allowance` is how
-// many later requests for any of the same resources may be granted while this one waits.
-pub data Request { name: Text, bundle: List<(Text, Int)>, allowance: Size }
+// many later, competing requests may be granted while this one waits. Any that wants one of the
+// same resources competes, unless this one `lends` and the other would leave enough of each free
+// for it.
+pub data Request { name: Text, bundle: List<(Text, Int)>, allowance: Size, lends: Bool = false }
 
 // A place in line, which is given up when the ticket is dropped. Its bundle is granted when its
 // turn comes, whether or not anyone is waiting on the ticket just then.
@@ -236,6 +238,7 @@ spec fn Pool.serves(self, id: Int, request: Request) -> Bool {
     @line.waiters.by_id.get(id) is some(waiter)
       and waiter.name == request.name
       and waiter.allowance == request.allowance
+      and waiter.lends == request.lends
       and adds_up_to(request.bundle, waiter.bundle)
   }
 }
@@ -350,7 +353,13 @@ internal fn Pool.ask(edit self, request: Request, may_wait: Bool) -> Key fails P
 
   claim if succeeds and @line.is_waiting(result.id) { @to_wake.get(result.id) == result.decided }
 
-  id = @line.ask(request.name, bundles.of(request.bundle), request.allowance, may_wait)
+  id = @line.ask(
+    request.name,
+    bundles.of(request.bundle),
+    request.allowance,
+    request.lends,
+    may_wait,
+  )
   key = Key { pool: @identity, id, decided: tasks.Notify.new() }
   if not @line.ledger.grants.has(id) { @to_wake[id] = key.decided }
   key

@@ -77,7 +77,10 @@ fn add_earlier_waiters(edit found: List<Blocker>, line: Line, waiter: Waiter) {
     invariant has_no_repeats(found) and every blocker in found { not _rest.has(blocker.id) }
 
     if id >= waiter.id or earlier.can_be_passed() { continue }
-    amounts = overlap(earlier.bundle, waiter.bundle)
+    var amounts = overlap(earlier.bundle, waiter.bundle)
+    amounts.retain(
+      ((resource, _)) => not earlier.spares(line.ledger, resource, waiter.bundle[resource])
+    )
     if amounts.is_empty() { continue }
     found.push(Blocker { id, name: earlier.name, reason: :goes_first, amounts })
   }

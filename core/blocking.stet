@@ -2,18 +2,16 @@
 
 part of blockers
 
-// Whether a request that holds or wants `theirs` blocks the waiter by this resource.
-spec fn blocks_by(
-  line: Line,
-  waiter: Waiter,
-  reason: Reason,
-  theirs: Bundle,
-  resource: Str,
-) -> Bool {
+// Whether the request with this id, which holds or wants `theirs`, blocks the waiter by this
+// resource.
+spec fn blocks_by(line: Line, waiter: Waiter, id: Int, theirs: Bundle, resource: Str) -> Bool {
   theirs.has(resource)
-    and waiter.bundle.has(resource)
-    and (reason == :goes_first
-      or line.ledger.held(resource) + waiter.bundle[resource] > line.ledger.capacity(resource))
+    and waiter.bundle.get(resource) is some(amount)
+    and if line.waiters.by_id.get(id) is some(other) {
+      other.competes_for(line.ledger.resources, resource, amount)
+    } else {
+      line.ledger.held(resource) + amount > line.ledger.capacity(resource)
+    }
 }
 
 spec fn goes_first(other: Waiter, waiter: Waiter) -> Bool {
@@ -28,10 +26,10 @@ spec fn mentions(amounts: [(Text, Int)], resource: Str) -> Bool {
 spec fn has_true_amounts(line: Line, waiter: Waiter, blocker: Blocker, theirs: Bundle) -> Bool {
   blocker.amounts.size > 0
     and every (resource, amount) in blocker.amounts {
-      blocks_by(line, waiter, blocker.reason, theirs, resource) and theirs.get(resource) == amount
+      blocks_by(line, waiter, blocker.id, theirs, resource) and theirs.get(resource) == amount
     }
     and every resource, _ in theirs {
-      if blocks_by(line, waiter, blocker.reason, theirs, resource) {
+      if blocks_by(line, waiter, blocker.id, theirs, resource) {
         mentions(blocker.amounts, resource)
       }
     }
@@ -58,14 +56,14 @@ spec fn is_listed(blockers: [Blocker], id: Int) -> Bool {
 spec fn has_all_holders(line: Line, waiter: Waiter, blockers: [Blocker]) -> Bool {
   every id, holder in line.ledger.grants {
     every resource, _ in waiter.bundle {
-      if blocks_by(line, waiter, :holds, holder.bundle, resource) { is_listed(blockers, id) }
+      if blocks_by(line, waiter, id, holder.bundle, resource) { is_listed(blockers, id) }
     }
   }
 }
 
 spec fn has_all_waiters(line: Line, waiter: Waiter, blockers: [Blocker]) -> Bool {
   every _, other in line.waiters.by_id {
-    if goes_first(other, waiter) and bundles.overlap(waiter.bundle, other.bundle) {
+    if goes_first(other, waiter) and other.competes_with(line.ledger.resources, waiter.bundle) {
       is_listed(blockers, other.id)
     }
   }

@@ -8,16 +8,19 @@ pub data Usage { capacity: Count, held: Count = 0 }
 
 pub data Holder { name: Text, bundle: Bundle }
 
+// A grant as it was made, and how the resources stood just before it.
+pub data PastGrant { id: Int, bundle: Bundle, before: Map<Text, Usage> }
+
 // A grant's key is the id of the request that it answers.
 pub type Ledger {
   pub readonly resources: Map<Text, Usage> = Map(),
   pub readonly grants: Map<Int, Holder> = Map(),
-  pub readonly history: ProofOnly<List<(Int, Bundle)>> = proof_only([]),  // Every grant ever made.
+  pub readonly history: ProofOnly<List<PastGrant>> = proof_only([]),  // Every grant ever made.
 }
   claim every id, holder in @grants {
     any past in @history {
-      past.0 == id and every resource: Text {
-        amount_of(holder.bundle, resource) <= amount_of(past.1, resource)
+      past.id == id and every resource: Text {
+        amount_of(holder.bundle, resource) <= amount_of(past.bundle, resource)
       }
     }
   }
@@ -30,6 +33,10 @@ pub type Ledger {
 
 spec fn held_in(resources: Map<Text, Usage>, resource: Str) -> Int {
   resources.get(resource)?.held else 0
+}
+
+pub spec fn free_in(resources: Map<Text, Usage>, resource: Str) -> Int {
+  max((resources.get(resource)?.capacity else 0) - held_in(resources, resource), 0)
 }
 
 pub fn Ledger.new() -> Ledger { Ledger {} }
@@ -49,7 +56,7 @@ pub fn Ledger.held(self, resource: Str) -> Count {
 
 // After a shrink this is 0, until enough has come back.
 pub fn Ledger.free(self, resource: Str) -> Count {
-  claim result == max(@capacity(resource) - @held(resource), 0)
+  claim result == free_in(@resources, resource)
 
   max(@capacity(resource) - @held(resource), 0)
 }
@@ -79,7 +86,10 @@ pub fn Ledger.set_capacity(edit self, resource: Str, capacity: Count) {
 pub fn Ledger.grant(edit self, id: Int, take holder: Holder) {
   proved require @fits(holder.bundle) and not @grants.has(id)
   claim identical(@grants.get(id), some(old holder))
-  claim identical(@history, old @history + [(id, (old holder).bundle)])
+  claim identical(
+    @history,
+    old @history + [PastGrant { id, bundle: (old holder).bundle, before: old @resources }],
+  )
   claim every other: Int {
     other == id or identical(@grants.get(other), (old @grants).get(other))
   }
@@ -89,8 +99,8 @@ pub fn Ledger.grant(edit self, id: Int, take holder: Holder) {
       and @held(resource) == (old self).held(resource) + amount_of((old holder).bundle, resource)
   }
 
+  @history = proof_only(@history + [PastGrant { id, bundle: holder.bundle, before: @resources }])
   for resource, amount in holder.bundle { @resources[resource].held += amount }
-  @history = proof_only(@history + [(id, holder.bundle)])
   @grants[id] = holder
 }
 

@@ -5,7 +5,7 @@ part promises
 
 import ./agenda { Agenda }
 import ./bundles { Bundle, Count, amount_of }
-import ./ledger { Holder, Ledger }
+import ./ledger { Holder, Ledger, PastGrant }
 import ./problems { Problem }
 import ./waiters { Waiter, Waiters, is_same_request }
 
@@ -16,7 +16,7 @@ pub type Line {
 }
   claim every id, _ in @waiters.by_id { 0 < id < @next_id }
   claim every id, _ in @ledger.grants { id < @next_id }
-  claim every past in @ledger.history { past.0 < @next_id }
+  claim every past in @ledger.history { past.id < @next_id }
   claim @next_id > 0
 
   // A waiter holds nothing, wants a bundle that could be granted, and hasn't been passed more often
@@ -138,6 +138,7 @@ pub fn Line.ask(
   name: Str,
   take bundle: Bundle,
   allowance: Count,
+  lends: Bool = false,
   may_wait: Bool = true,
 ) -> Int fails Problem {
   claim succeeds
@@ -145,7 +146,7 @@ pub fn Line.ask(
   claim if succeeds and not may_wait { @ledger.grants.has(result) }
   claim if fails { identical(self, old self) }
   claim if succeeds {
-    @serves(Waiter { id: result, name, bundle: old bundle, allowance })
+    @serves(Waiter { id: result, name, bundle: old bundle, allowance, lends })
   }
 
   // The id is greater than any that was returned before, so it's nobody else's.
@@ -166,7 +167,7 @@ pub fn Line.ask(
   if must_wait and not may_wait { fail Problem.timed_out }
 
   @next_id += 1
-  request = Waiter { id, name, bundle, allowance }
+  request = Waiter { id, name, bundle, allowance, lends }
   if must_wait { @waiters.add(request) } else { grant(edit @ledger, edit @waiters, request) }
   id
 }
@@ -177,7 +178,7 @@ pub fn Line.available(self, resource: Str) -> Count {
     if amount >= 0 { @is_free(resource, amount) == (amount <= result) }
   }
 
-  if @waiters.is_saved_before(resource, @next_id) { 0 } else { @ledger.free(resource) }
+  @waiters.available(@ledger, resource, @next_id)
 }
 
 // Returns part of a grant. The result has the ids of the waiters that were granted because of it.
@@ -256,7 +257,8 @@ fn withdraw(edit waiters: Waiters, edit agenda: Agenda, id: Int) -> Waiter {
     every other, later in waiters.by_id {
       if (old waiters).is_blocked(ledger, other, later.bundle) {
         waiters.is_blocked(ledger, other, later.bundle)
-          or (other > id and any resource, _ in later.bundle { waiter.saves(resource) })
+          or (other > id
+            and any resource, amount in later.bundle { waiter.holds_up(ledger, resource, amount) })
       }
     }
   }
@@ -356,7 +358,16 @@ fn grant(edit ledger: Ledger, edit waiters: Waiters, take request: Waiter) {
   claim every _, waiter in waiters.by_id { is_in_good_standing(ledger, waiter) }
   claim every id: Int { waiters.by_id.has(id) == (old waiters).by_id.has(id) }
   claim every id, waiter in (old waiters).by_id { is_same_request(waiters.by_id[id], waiter) }
-  claim identical(ledger.history, (old ledger).history + [((old request).id, (old request).bundle)])
+  claim identical(
+    ledger.history,
+    (old ledger).history + [
+      PastGrant {
+        id: (old request).id,
+        bundle: (old request).bundle,
+        before: (old ledger).resources,
+      },
+    ],
+  )
   claim ledger.grants.has((old request).id) and is_served(ledger, waiters, old request)
   claim every id: Int {
     id == (old request).id or identical(ledger.grants.get(id), (old ledger).grants.get(id))
@@ -372,6 +383,6 @@ fn grant(edit ledger: Ledger, edit waiters: Waiters, take request: Waiter) {
   }
 
   Waiter { id, name, bundle, .. } = take request
-  waiters.count_pass(id, bundle)
+  waiters.count_pass(ledger, id, bundle)
   ledger.grant(id, Holder { name, bundle })
 }

@@ -79,7 +79,7 @@ spec fn only_serves(before: Ledger, waiting: Waiters, after: Ledger, left: Waite
     and keeps_grants(before, after, none)
     and only_grants(before, after)
     and before.history.is_prefix_of(after.history)
-    and (every past in after.history { before.history.has(past) or waiting.by_id.has(past.0) })
+    and (every past in after.history { before.history.has(past) or waiting.by_id.has(past.id) })
     and (every id, _ in after.grants { before.grants.has(id) or waiting.by_id.has(id) })
     and (every _, waiter in waiting.by_id { is_served(after, left, waiter) })
     and every id, waiter in left.by_id {
@@ -89,18 +89,16 @@ spec fn only_serves(before: Ledger, waiting: Waiters, after: Ledger, left: Waite
 
 // This counts the grants themselves, and doesn't rely on the waiter's own counter.
 pub spec fn times_passed(ledger: Ledger, waiter: Waiter) -> Int {
-  ledger.history.count(past => past.0 > waiter.id and bundles.overlap(past.1, waiter.bundle))
-}
-
-spec fn is_saved(waiters: Waiters, resource: Str) -> Bool {
-  any _, waiter in waiters.by_id { waiter.saves(resource) }
+  ledger.history.count(
+    past => past.id > waiter.id and waiter.competes_with(past.before, past.bundle)
+  )
 }
 
 // This much of the resource isn't held, and none of it is being saved for a waiter.
 pub spec fn Line.is_free(self, resource: Str, amount: Int) -> Bool {
   amount == 0
     or (@ledger.held(resource) + amount <= @ledger.capacity(resource)
-      and not is_saved(@waiters, resource))
+      and not any _, waiter in @waiters.by_id { waiter.holds_up(@ledger, resource, amount) })
 }
 
 spec fn Line.has_free(self, bundle: Bundle) -> Bool {

@@ -6,18 +6,29 @@
 
 import ./bundles { Bundle, Count, Listing, listing }
 import ./index { Index }
-import ./ledger { Ledger }
+import ./ledger { Ledger, Usage, free_in }
+import ./ranges
 
 // Ids go up in order of arrival. `passes` counts the later, competing requests that have been
 // granted while this one waited.
-pub data Waiter { id: Int, name: Text, bundle: Bundle, allowance: Count, passes: Count = 0 }
+pub data Waiter {
+  id: Int,
+  name: Text,
+  bundle: Bundle,
+  allowance: Count,
+  lends: Bool = false,
+  passes: Count = 0,
+}
 
 pub type Waiters {
   pub readonly by_id: Map<Int, Waiter> = Map(),
   wanting: Index<Text> = Index.new(),    // Each waiter, under each of its resources.
-  saving: Index<Text> = Index.new(),     // The same for just those who can't be passed.
+  saving: Index<Text> = Index.new(),     // The same for those who can't be passed and don't lend.
   fronts: Index<Text> = Index.new(),     // The same for just the front of each crowd.
   crowds: Index<Listing> = Index.new(),  // Each waiter, under its whole bundle.
+
+  // Each lender that can't be passed, under each of its resources and the ranges around its amount.
+  reserving: Index<(Text, Int)> = Index.new(),
 }
   claim every id, waiter in @by_id { waiter.id == id }
   claim every resource: Text {
@@ -38,29 +49,80 @@ pub type Waiters {
           and @crowds.oldest(listing(waiter.bundle)) == id)
     }
   }
+  claim every key: (Text, Int) {
+    every id: Int {
+      @reserving.has(key, id) == (@by_id.get(id) is some(waiter) and waiter.reserves(key))
+    }
+  }
   claim every crowd: Listing {
     every id: Int {
       @crowds.has(crowd, id) == (@by_id.get(id) is some(waiter) and listing(waiter.bundle) == crowd)
     }
   }
 
-pub spec fn Waiter.saves(self, resource: Str) -> Bool {
-  @passes >= @allowance and @bundle.has(resource)
+spec fn Waiter.saves(self, resource: Str) -> Bool {
+  @passes >= @allowance and not @lends and @bundle.has(resource)
+}
+
+spec fn Waiter.reserves(self, key: (Text, Int)) -> Bool {
+  @passes >= @allowance and @lends and has_range(@bundle, key)
+}
+
+spec fn has_range(bundle: Bundle, key: (Text, Int)) -> Bool {
+  bundle.get(key.0) is some(amount) and ranges.contains(key.1, amount)
+}
+
+// Whether a later request for this much of the resource competes with the waiter for it.
+pub spec fn Waiter.competes_for(
+  self,
+  resources: Map<Text, Usage>,
+  resource: Str,
+  amount: Int,
+) -> Bool {
+  @bundle.get(resource) is some(wanted)
+    and (not @lends or free_in(resources, resource) - amount < wanted)
+}
+
+pub spec fn Waiter.competes_with(self, resources: Map<Text, Usage>, later: Bundle) -> Bool {
+  any resource, amount in later { @competes_for(resources, resource, amount) }
+}
+
+pub spec fn Waiter.holds_up(self, ledger: Ledger, resource: Str, amount: Int) -> Bool {
+  @passes >= @allowance and @competes_for(ledger.resources, resource, amount)
 }
 
 pub spec fn is_same_request(a: Waiter, b: Waiter) -> Bool {
-  a.id == b.id and a.name == b.name and identical(a.bundle, b.bundle) and a.allowance == b.allowance
+  a.id == b.id
+    and a.name == b.name
+    and identical(a.bundle, b.bundle)
+    and a.allowance == b.allowance
+    and a.lends == b.lends
 }
 
 // Some of the bundle isn't free, or is being saved for a waiter that's earlier than `id`.
 pub spec fn Waiters.is_blocked(self, ledger: Ledger, id: Int, bundle: Bundle) -> Bool {
   any resource, amount in bundle {
-    ledger.held(resource) + amount > ledger.capacity(resource)
-      or any _, earlier in @by_id { earlier.id < id and earlier.saves(resource) }
+    ledger.held(resource) + amount > ledger.capacity(resource) or any _, earlier in @by_id {
+      earlier.id < id and earlier.holds_up(ledger, resource, amount)
+    }
   }
 }
 
 pub fn Waiter.can_be_passed(self) -> Bool { @passes < @allowance }
+
+// Whether a later request can have this much of the resource without competing with the waiter.
+pub fn Waiter.spares(self, ledger: Ledger, resource: Str, amount: Count) -> Bool {
+  claim result == not @competes_for(ledger.resources, resource, amount)
+
+  wanted = @bundle.get(resource) else return true
+  @lends and ledger.free(resource) - amount >= wanted
+}
+
+fn Waiter.spares_all(self, ledger: Ledger, bundle: Bundle) -> Bool {
+  claim result == not @competes_with(ledger.resources, bundle)
+
+  bundle.all((resource, amount) => @spares(ledger, resource, amount))
+}
 
 pub fn Waiters.new() -> Waiters {
   claim result.by_id.is_empty()
@@ -82,7 +144,7 @@ pub fn Waiters.add(edit self, take waiter: Waiter) {
   if @crowds.oldest(crowd) is none { file(edit @fronts, waiter.bundle, id) }
   @crowds.add(crowd, id)
   file(edit @wanting, waiter.bundle, id)
-  if not waiter.can_be_passed() { file(edit @saving, waiter.bundle, id) }
+  if not waiter.can_be_passed() { start_saving(edit @saving, edit @reserving, waiter) }
   @by_id[id] = waiter
 }
 
@@ -108,7 +170,7 @@ pub fn Waiters.remove(edit self, id: Int) -> Waiter {
   }
 
   unfile(edit @wanting, waiter.bundle, id)
-  if not waiter.can_be_passed() { unfile(edit @saving, waiter.bundle, id) }
+  if not waiter.can_be_passed() { stop_saving(edit @saving, edit @reserving, waiter) }
   waiter
 }
 
@@ -122,13 +184,53 @@ pub fn Waiters.anyone_wants(self, resource: Text) -> Bool {
 pub fn Waiters.must_wait(self, ledger: Ledger, id: Int, bundle: Bundle) -> Bool {
   claim result == @is_blocked(ledger, id, bundle)
 
-  not ledger.fits(bundle) or bundle.any((resource, _) => @is_saved_before(resource, id))
+  not ledger.fits(bundle) or bundle.any((resource, amount) => {
+    @is_saved_before(resource, id)
+      or @reserves_more_than(resource, ledger.free(resource) - amount, id)
+  })
 }
 
+// Whether all of the resource is saved for an earlier waiter, which is one that doesn't lend.
 pub fn Waiters.is_saved_before(self, resource: Text, id: Int) -> Bool {
   claim result == any _, earlier in @by_id { earlier.id < id and earlier.saves(resource) }
 
   @saving.oldest(resource) is some(saver) and saver < id
+}
+
+// Whether an earlier lender that can't be passed wants more of the resource than is `left`.
+fn Waiters.reserves_more_than(self, resource: Str, left: Count, id: Int) -> Bool {
+  claim result == any _, earlier in @by_id {
+    earlier.id < id
+      and earlier.passes >= earlier.allowance
+      and earlier.lends
+      and bundles.amount_of(earlier.bundle, resource) > left
+  }
+
+  // Usually there's no such lender for any amount, which takes just one lookup.
+  @is_reserved_before(resource, ranges.whole, id)
+    and ranges.above(left).any(range => @is_reserved_before(resource, range, id))
+}
+
+fn Waiters.is_reserved_before(self, resource: Str, range: Int, id: Int) -> Bool {
+  @reserving.oldest((copy resource, range)) is some(lender) and lender < id
+}
+
+// The most of the resource that a request with this id could have without waiting.
+pub fn Waiters.available(self, ledger: Ledger, resource: Text, id: Int) -> Count {
+  claim result <= free_in(ledger.resources, resource)
+  claim every amount in 1..=free_in(ledger.resources, resource) {
+    (amount > result) == any _, earlier in @by_id {
+      earlier.id < id and earlier.holds_up(ledger, resource, amount)
+    }
+  }
+
+  if @is_saved_before(resource, id) { return 0 }
+  var reserved = 0
+  for lender in @reserving.before((resource, ranges.whole), id) {
+    reserved = max(reserved, @by_id[lender].bundle[resource])
+  }
+
+  max(ledger.free(resource) - reserved, 0)
 }
 
 // Returns the resource's next front whose bundle fits, from `start` on. The caller knows that all
@@ -182,25 +284,30 @@ proof fn front_is_ready_too(waiters: Waiters, ledger: Ledger, id: Int) {
   }
 }
 
-// Counts a grant against the allowance of each earlier waiter that competes for its bundle.
-pub fn Waiters.count_pass(edit self, granted: Int, bundle: Bundle) {
+// Counts a grant against the allowance of each earlier waiter that competes for its bundle. The
+// ledger doesn't have that grant yet.
+pub fn Waiters.count_pass(edit self, ledger: Ledger, granted: Int, bundle: Bundle) {
   proved require every id, waiter in @by_id {
-    if id < granted and bundles.overlap(bundle, waiter.bundle) { waiter.passes < waiter.allowance }
+    if id < granted and waiter.competes_with(ledger.resources, bundle) {
+      waiter.passes < waiter.allowance
+    }
   }
 
   claim every id: Int { @by_id.has(id) == (old @by_id).has(id) }
   claim every id, waiter in old @by_id {
     is_same_request(@by_id[id], waiter)
       and @by_id[id].passes
-        == waiter.passes + Int(id < granted and bundles.overlap(bundle, waiter.bundle))
+        == waiter.passes + Int(id < granted and waiter.competes_with(ledger.resources, bundle))
   }
 
-  passed = @competitors_before(granted, bundle)
+  passed = @wanting_any_before(granted, bundle)
   for at, id in passed {
     invariant every i: Int { @by_id.has(i) == (old @by_id).has(i) }
     invariant every i, waiter in old @by_id {
       is_same_request(@by_id[i], waiter)
-        and @by_id[i].passes == waiter.passes + Int(passed[..at].has(i))
+        and @by_id[i].passes
+          == waiter.passes
+            + Int(passed[..at].has(i) and waiter.competes_with(ledger.resources, bundle))
     }
 
     invariant every resource: Text {
@@ -209,13 +316,20 @@ pub fn Waiters.count_pass(edit self, granted: Int, bundle: Bundle) {
       }
     }
 
+    invariant every key: (Text, Int) {
+      every i: Int {
+        @reserving.has(key, i) == (@by_id.get(i) is some(waiter) and waiter.reserves(key))
+      }
+    }
+
     edit waiter = @by_id[id]
+    if waiter.lends and waiter.spares_all(ledger, bundle) { continue }
     waiter.passes += 1
-    if not waiter.can_be_passed() { file(edit @saving, waiter.bundle, id) }
+    if not waiter.can_be_passed() { start_saving(edit @saving, edit @reserving, waiter) }
   }
 }
 
-fn Waiters.competitors_before(self, end: Int, bundle: Bundle) -> List<Int> {
+fn Waiters.wanting_any_before(self, end: Int, bundle: Bundle) -> List<Int> {
   claim every later in 0..result.size {
     every earlier in 0..later { result[earlier] < result[later] }
   }
@@ -237,6 +351,34 @@ fn Waiters.competitors_before(self, end: Int, bundle: Bundle) -> List<Int> {
   ids.sort()
   ids.dedup()
   ids
+}
+
+// Files a waiter whose allowance has run out.
+fn start_saving(edit saving: Index<Text>, edit reserving: Index<(Text, Int)>, waiter: Waiter) {
+  if waiter.lends {
+    for key in ranges_of(waiter.bundle) { reserving.add(key, waiter.id) }
+  } else {
+    file(edit saving, waiter.bundle, waiter.id)
+  }
+}
+
+fn stop_saving(edit saving: Index<Text>, edit reserving: Index<(Text, Int)>, waiter: Waiter) {
+  if waiter.lends {
+    for key in ranges_of(waiter.bundle) { reserving.remove(key, waiter.id) }
+  } else {
+    unfile(edit saving, waiter.bundle, waiter.id)
+  }
+}
+
+fn ranges_of(bundle: Bundle) -> List<(Text, Int)> {
+  claim every key: (Text, Int) { result.has(key) == has_range(bundle, key) }
+
+  var keys = List<(Text, Int)>()
+  for resource, amount in bundle {
+    for range in ranges.around(amount) { keys.push((resource, range)) }
+  }
+
+  keys
 }
 
 fn file(edit index: Index<Text>, bundle: Bundle, id: Int) {

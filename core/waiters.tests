@@ -40,7 +40,7 @@ test "a resource is saved only from those behind a waiter that can't be passed" 
 test "a grant passes each earlier competitor once, however many resources they share" {
   var waiters = waiting([(2, 1, 2), (0, 1, 1), (2, 0, 5), (2, 1, 0)])
   _ = waiters.remove(3)
-  waiters.count_pass(3, bundles.of([("cpu", 1), ("ram", 1)]))
+  waiters.count_pass(ledger_with(1), 3, bundles.of([("cpu", 1), ("ram", 1)]))
   expect [1, 2, 4].map(id => Int(waiters.by_id[id].passes)) == [1, 1, 0]
   expect waiters.must_wait(ledger_with(1), 3, bundles.of([("ram", 1)]))
   expect not waiters.must_wait(ledger_with(1), 3, bundles.of([("cpu", 1)]))

@@ -1,0 +1,136 @@
+// Tries lending case by case, through the public interface alone.
+
+import permits { Grant, Permits, Pool, Request, Ticket }
+
+fn asks(name: Str, bundle: [(Text, Int)], allowance: Size = 0) -> Ticket {
+  permits.ask(Request { name, bundle, allowance })
+}
+
+fn lends(name: Str, bundle: [(Text, Int)], allowance: Size = 0) -> Ticket {
+  permits.ask(Request { name, bundle, allowance, lends: true })
+}
+
+fn tries(name: Str, resource: Str, amount: Int) -> Grant {
+  permits.acquire(Request { name, bundle: [(resource, amount)], allowance: 0 }, 0s)
+}
+
+fn described(ticket: Ticket) -> List<Text> { ticket.blockers().map(blocker => "{blocker}") }
+
+test "a lender lends all but what it wants" with Permits = Pool([("gpu", 1), ("memory", 1000)]) {
+  ann = tries("ann", "gpu", 1)
+  bo = lends("bo", [("gpu", 1), ("memory", 100)])
+  expect Permits.available("memory") == 900
+  _cy = tries("cy", "memory", 600)
+  expect tries("di", "memory", 301) fails :timed_out
+  _di = tries("di", "memory", 300)
+  expect Permits.available("memory") == 0
+
+  ann.release()
+  expect bo.wait(0s)
+}
+
+test "a waiter lends nothing unless it says so"
+    with Permits = Pool([("gpu", 1), ("memory", 1000)]) {
+  _ann = tries("ann", "gpu", 1)
+  _bo = asks("bo", [("gpu", 1), ("memory", 100)])
+  expect Permits.available("memory") == 0
+  expect tries("cy", "memory", 1) fails :timed_out
+}
+
+test "only a grant that leaves a lender too little uses its allowance"
+    with Permits = Pool([("gpu", 1), ("cpu", 10)]) {
+  _ann = tries("ann", "gpu", 1)
+  bo = lends("bo", [("gpu", 1), ("cpu", 4)], 1)
+  cy = tries("cy", "cpu", 6)
+  expect bo.allowance_left() == 1 and Permits.available("cpu") == 4
+  _di = tries("di", "cpu", 1)
+  expect bo.allowance_left() == 0 and Permits.available("cpu") == 0
+
+  ed = asks("ed", [("cpu", 2)])
+  expect described(ed) == ["bo goes first for 4 cpu"]
+  cy.give_back([("cpu", 2)])
+  expect not ed.wait(0s)
+  cy.give_back([("cpu", 1)])
+  expect ed.wait(0s)
+}
+
+test "each lender is judged alone" with Permits = Pool([("gpu", 1), ("cpu", 10)]) {
+  _ann = tries("ann", "gpu", 1)
+  _bo = lends("bo", [("gpu", 1), ("cpu", 4)])
+  cy = lends("cy", [("gpu", 1), ("cpu", 6)])
+  expect Permits.available("cpu") == 4
+  _small = tries("small", "cpu", 1)
+
+  di = asks("di", [("cpu", 4)])
+  expect described(di) == ["cy goes first for 6 cpu"]
+  _ = take cy
+  expect di.wait(0s)
+}
+
+test "a waiter that doesn't lend competes, even beside a lender for the same bundle"
+    with Permits = Pool([("gpu", 1), ("cpu", 10)]) {
+  _ann = tries("ann", "gpu", 1)
+  bo = lends("bo", [("gpu", 1), ("cpu", 4)], 3)
+  cy = asks("cy", [("gpu", 1), ("cpu", 4)], 1)
+  _di = tries("di", "cpu", 1)
+  expect bo.allowance_left() == 3 and cy.allowance_left() == 0
+  expect tries("ed", "cpu", 1) fails :timed_out
+  expect Permits.available("cpu") == 0
+}
+
+test "a larger capacity can leave enough for both, and a shrink takes nothing back"
+    with Permits = Pool([("gpu", 1), ("cpu", 10), ("memory", 10)]) {
+  ann = tries("ann", "gpu", 1)
+  bo = lends("bo", [("gpu", 1), ("cpu", 4), ("memory", 4)])
+  cy = asks("cy", [("cpu", 2), ("memory", 7)])
+  expect described(cy) == ["bo goes first for 4 memory"]
+  Permits.set_capacity("memory", 11)
+  grant = cy.collect(0s)
+
+  Permits.set_capacity("memory", 8)
+  ann.release()
+  expect grant.held("memory") == 7 and described(bo) == ["cy holds 7 memory"]
+}
+
+test "a lender has nothing to lend of what it lacks" with Permits = Pool([("cpu", 4)]) {
+  ann = tries("ann", "cpu", 2)
+  big = lends("big", [("cpu", 3)])
+  expect tries("small", "cpu", 1) fails :timed_out
+  expect Permits.available("cpu") == 0
+
+  ann.give_back([("cpu", 1)])
+  expect big.wait(0s) and big.allowance_left() is none
+  expect Permits.available("disk") is none
+}
+
+test "each grant of one release is judged by what's free just before it"
+    with Permits = Pool([("gpu", 1), ("cpu", 10)]) {
+  _ann = tries("ann", "gpu", 1)
+  al = tries("al", "cpu", 10)
+  bo = lends("bo", [("gpu", 1), ("cpu", 4)], 1)
+  s1 = asks("s1", [("cpu", 3)])
+  s2 = asks("s2", [("cpu", 3)])
+  s3 = asks("s3", [("cpu", 3)])
+  s4 = asks("s4", [("cpu", 3)])
+  al.release()
+  expect s1.wait(0s) and s2.wait(0s) and s3.wait(0s) and bo.allowance_left() == 0
+
+  s1.collect(0s).release()
+  expect not s4.wait(0s) and described(s4) == ["bo goes first for 4 cpu"]
+  s2.collect(0s).release()
+  expect s4.wait(0s)
+}
+
+test "the largest amounts can be lent"
+    with Permits = Pool([("gpu", 1), ("memory", Int.max_value())]) {
+  most = Int.max_value()
+  wanted = each(1, 1 << 62, most - 1, most)
+  _ann = tries("ann", "gpu", 1)
+  _bo = lends("bo", [("gpu", 1), ("memory", wanted)])
+  expect Permits.available("memory") == most - wanted
+  expect tries("cy", "memory", most - wanted + 1) fails :timed_out
+  _cy = tries("cy", "memory", most - wanted)
+
+  Permits.set_capacity("memory", wanted)
+  expect described(asks("di", [("memory", wanted)])).has("bo goes first for {wanted} memory")
+}
