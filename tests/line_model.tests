@@ -1,6 +1,8 @@
 // Compares the line with the slow model.
 
-import ./model { Amounts, Model, Request, Step, Steps, busy_steps, crowded_steps, names }
+import ./model {
+  Amounts, Lenders, Model, Request, Step, Steps, busy_steps, crowded_steps, lopsided_steps, names,
+}
 import ../core/blockers
 import ../core/bundles
 import ../core/line { Line }
@@ -11,19 +13,20 @@ fn bundle_of(amounts: Amounts) -> bundles.Bundle {
 
 fn take_step(edit line: Line, edit model: Model, step: Step, name: Str) {
   match step {
-    :ask(amounts, allowance) => if model.refusal(amounts) is some(refusal) {
-      expect line.ask(name, bundle_of(amounts), allowance) fails problem and problem == refusal
-    } else {
-      id = line.ask(name, bundle_of(amounts), allowance)
-      model.requests.push(Request { id, name, amounts, allowance })
-      expect model.settle() == if line.ledger.grants.has(id) { [id].list() } else { [] }
-    }
-    :try_now(amounts, allowance) => if model.refusal_now(amounts) is some(refusal) {
-      expect line.ask(name, bundle_of(amounts), allowance, may_wait: false) fails problem
+    :ask(amounts, allowance, lends) => if model.refusal(amounts) is some(refusal) {
+      expect line.ask(name, bundle_of(amounts), allowance, lends) fails problem
         and problem == refusal
     } else {
-      id = line.ask(name, bundle_of(amounts), allowance, may_wait: false)
-      model.requests.push(Request { id, name, amounts, allowance })
+      id = line.ask(name, bundle_of(amounts), allowance, lends)
+      model.requests.push(Request { id, name, amounts, allowance, lends })
+      expect model.settle() == if line.ledger.grants.has(id) { [id].list() } else { [] }
+    }
+    :try_now(amounts, allowance, lends) => if model.refusal_now(amounts) is some(refusal) {
+      expect line.ask(name, bundle_of(amounts), allowance, lends, may_wait: false) fails problem
+        and problem == refusal
+    } else {
+      id = line.ask(name, bundle_of(amounts), allowance, lends, may_wait: false)
+      model.requests.push(Request { id, name, amounts, allowance, lends })
       expect model.settle() == [id]
     }
     :give_back(pick, part) => if not model.requests.is_empty() {
@@ -81,9 +84,13 @@ fn compare(steps: [Step]) {
 test "the line agrees with the model" (steps: Steps) { compare(steps) }
 
 test "the line agrees with the model over a long, busy run" (seed: u32) {
-  compare(busy_steps(seed))
+  compare(busy_steps(seed, each(Lenders.all)))
 }
 
 test "the line agrees with the model when many want the same bundles" (seed: u32) {
-  compare(crowded_steps(seed))
+  compare(crowded_steps(seed, each(Lenders.all)))
+}
+
+test "the line agrees with the model when waiters have much to lend" (seed: u32) {
+  compare(lopsided_steps(seed, each(Lenders.all)))
 }

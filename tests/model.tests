@@ -12,10 +12,10 @@ type Resource = Int where 0 <= it < 3
 type Capacity = Int where 0 <= it <= 6
 pub type Amounts = [Small; 3]
 
-// A u8 picks one of the requests that haven't ended.
+// A u8 picks one of the requests that haven't ended, and a Bool says whether a new one lends.
 pub type Step =
-  | ask(Amounts, Allowance)
-  | try_now(Amounts, Allowance)  // It asks with a timeout of 0s.
+  | ask(Amounts, Allowance, Bool)
+  | try_now(Amounts, Allowance, Bool)  // It asks with a timeout of 0s.
   | give_back(u8, Amounts)
   | leave(u8)
   | resize(Resource, Capacity)
@@ -29,6 +29,7 @@ pub data Request {
   name: Text,
   amounts: Amounts,
   allowance: Int,
+  lends: Bool = false,
   state: State = :waiting,
   passers: List<Int> = [],
 }
@@ -49,10 +50,19 @@ pub fn Model.refusal(self, amounts: Amounts) -> Problem? {
   :too_large(names[try [0, 1, 2].find_where(at => amounts[at] > @capacities[at])])
 }
 
-fn would_pass(later: Request, earlier: Request) -> Bool {
-  earlier.state == :waiting
-    and earlier.id < later.id
-    and [0, 1, 2].any(resource => later.amounts[resource] > 0 and earlier.amounts[resource] > 0)
+// Whether a later request for this amount of the resource competes with the waiter for it.
+fn Model.competes(self, waiter: Request, resource: Int, amount: Int) -> Bool {
+  if amount == 0 or waiter.amounts[resource] == 0 { return false }
+  left = max(@free(resource), 0) - amount
+  not waiter.lends or left < waiter.amounts[resource]
+}
+
+fn Model.contested(self, later: Request, earlier: Request) -> List<Int> {
+  [0, 1, 2].filter(resource => @competes(earlier, resource, later.amounts[resource]))
+}
+
+fn Model.would_pass(self, later: Request, earlier: Request) -> Bool {
+  earlier.state == :waiting and earlier.id < later.id and not @contested(later, earlier).is_empty()
 }
 
 pub fn Request.allowance_left(self) -> Int? {
@@ -65,8 +75,7 @@ fn Request.amounts_of(self, resources: [Int]) -> List<(Text, Int)> {
 
 pub fn Model.blockers(self, request: Request) -> List<Blocker> {
   if request.state == :granted { return [] }
-  wanted = [0, 1, 2].filter(resource => request.amounts[resource] > 0)
-  lacking = wanted.filter(resource => @lacks(request, resource))
+  lacking = [0, 1, 2].filter(resource => @lacks(request, resource))
 
   var found = List<Blocker>()
   for other in @requests {
@@ -75,8 +84,9 @@ pub fn Model.blockers(self, request: Request) -> List<Blocker> {
       found.push(Blocker { id, name, reason: :holds, amounts: other.amounts_of(lacking) })
     }
 
-    if would_pass(request, other) and other.passers.size == other.allowance {
-      found.push(Blocker { id, name, reason: :goes_first, amounts: other.amounts_of(wanted) })
+    if other.passers.size == other.allowance and @would_pass(request, other) {
+      amounts = other.amounts_of(@contested(request, other))
+      found.push(Blocker { id, name, reason: :goes_first, amounts })
     }
   }
 
@@ -95,7 +105,7 @@ pub fn Model.available(self, resource: Int) -> Int {
   spent = @requests.filter(request => request.allowance_left() == 0)
   var most = 0
   for amount in 1..=@free(resource) {
-    if not spent.any(waiter => waiter.amounts[resource] > 0) { most = amount }
+    if not spent.any(waiter => @competes(waiter, resource, amount)) { most = amount }
   }
 
   most
@@ -106,8 +116,8 @@ pub fn Model.settle(edit self) -> List<Int> {
   var granted = List<Int>()
   while @requests.find_where(r => r.state == :waiting and @blockers(r).is_empty()) is some(at) {
     chosen = copy @requests[at]
-    for edit other in @requests {
-      if would_pass(chosen, other) { other.passers.push(chosen.id) }
+    for other in 0..at {
+      if @would_pass(chosen, @requests[other]) { @requests[other].passers.push(chosen.id) }
     }
 
     @requests[at].state = :granted
@@ -143,15 +153,25 @@ fn random_amounts(edit rng: random.Rng, limit: Small) -> Amounts {
   amounts
 }
 
+pub type Lenders = nobody | half | everyone
+
+fn Lenders.include_next(self, edit rng: random.Rng) -> Bool {
+  match self {
+    :nobody => false
+    :half => rng.below(2) == 0
+    :everyone => true
+  }
+}
+
 // These steps mostly succeed, and come in a mix that keeps several requests waiting.
-pub fn busy_steps(seed: u32) -> List<Step> {
+pub fn busy_steps(seed: u32, lenders: Lenders) -> List<Step> {
   var rng = random.new(seed), steps = List<Step>()
   for _ in 0..100 {
     steps.push(match rng.below(14) {
-      0..=5 => :ask(random_amounts(edit rng, 3), rng.below(4))
+      0..=5 => :ask(random_amounts(edit rng, 3), rng.below(4), lenders.include_next(edit rng))
       6..=8 => :leave(u8(rng.below(6)))
       9..=10 => :give_back(u8(rng.below(6)), random_amounts(edit rng, 1))
-      11..=12 => :try_now(random_amounts(edit rng, 2), rng.below(4))
+      11..=12 => :try_now(random_amounts(edit rng, 2), rng.below(4), lenders.include_next(edit rng))
       else => :resize(rng.below(3), rng.below(7))
     })
   }
@@ -161,18 +181,36 @@ pub fn busy_steps(seed: u32) -> List<Step> {
 
 // In these steps callers choose from a few bundles, so many wait for the same one, and they leave
 // from anywhere in the line.
-pub fn crowded_steps(seed: u32) -> List<Step> {
+pub fn crowded_steps(seed: u32, lenders: Lenders) -> List<Step> {
   var rng = random.new(seed), steps = List<Step>()
   choices = List.filled_by(1 + rng.below(4), _ => random_amounts(edit rng, 3))
   for _ in 0..80 {
     amounts = choices[rng.below(choices.size)]
     steps.push(match rng.below(16) {
-      0..=7 => :ask(amounts, rng.below(6))
+      0..=7 => :ask(amounts, rng.below(6), lenders.include_next(edit rng))
       8..=10 => :leave(u8(rng.below(3)))
       11..=12 => :leave(u8(rng.below(256)))
       13 => :give_back(u8(rng.below(3)), random_amounts(edit rng, 1))
-      14 => :try_now(random_amounts(edit rng, 1), 0)
+      14 => :try_now(random_amounts(edit rng, 1), 0, false)
       else => :resize(rng.below(3), 2 + rng.below(5))
+    })
+  }
+
+  steps
+}
+
+// In these steps one resource is scarce and the others aren't, so those who wait have some to lend.
+pub fn lopsided_steps(seed: u32, lenders: Lenders) -> List<Step> {
+  var rng = random.new(seed), steps: List<Step> = [:resize(0, 1), :resize(1, 6), :resize(2, 6)]
+  for _ in 0..80 {
+    var amounts = random_amounts(edit rng, 3)
+    amounts[0] = if rng.below(3) == 0 { 1 } else { 0 }
+    steps.push(match rng.below(16) {
+      0..=6 => :ask(amounts, rng.below(3), lenders.include_next(edit rng))
+      7..=11 => :leave(u8(rng.below(256)))
+      12..=13 => :give_back(u8(rng.below(256)), random_amounts(edit rng, 1))
+      14 => :try_now(amounts, 0, lenders.include_next(edit rng))
+      else => :resize(1 + rng.below(2), 3 + rng.below(4))
     })
   }
 

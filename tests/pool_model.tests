@@ -4,7 +4,7 @@ import cores
 import permits { Grant, Permits, Pool, Problem, Ticket, Usage }
 import sim
 import tasks
-import ./model { Amounts, Model, Request, Step, Steps, busy_steps, names }
+import ./model { Amounts, Lenders, Model, Request, Step, Steps, busy_steps, lopsided_steps, names }
 
 // What the callers have in hand. A ticket is only collected when some of it is to be given back, so
 // bundles are granted and dropped in both forms.
@@ -45,27 +45,27 @@ fn expect_woken(tickets: [Ticket], decided: [Int], change: fn() fails Problem) {
 
 fn Callers.take_step(edit self, edit model: Model, step: Step, name: Str) {
   match step {
-    :ask(amounts, allowance) => {
-      request = permits.Request { name, bundle: listed(amounts), allowance }
+    :ask(amounts, allowance, lends) => {
+      request = permits.Request { name, bundle: listed(amounts), allowance, lends }
       if model.refusal(amounts) is some(refusal) {
         expect permits.ask(request) fails problem and problem == refusal
         return
       }
 
       ticket = permits.ask(request)
-      model.requests.push(Request { id: ticket.id(), name, amounts, allowance })
+      model.requests.push(Request { id: ticket.id(), name, amounts, allowance, lends })
       _ = model.settle()
       @tickets.push(ticket)
     }
-    :try_now(amounts, allowance) => {
-      request = permits.Request { name, bundle: listed(amounts), allowance }
+    :try_now(amounts, allowance, lends) => {
+      request = permits.Request { name, bundle: listed(amounts), allowance, lends }
       if model.refusal_now(amounts) is some(refusal) {
         expect permits.acquire(request, 0s) fails problem and problem == refusal
         return
       }
 
       grant = permits.acquire(request, 0s)
-      model.requests.push(Request { id: grant.id(), name, amounts, allowance })
+      model.requests.push(Request { id: grant.id(), name, amounts, allowance, lends })
       expect model.settle() == [grant.id()]
       @grants.push(grant)
     }
@@ -146,7 +146,11 @@ with Permits = Pool([("a", 4), ("b", 4), ("c", 4)])
 test "the pool agrees with the model" (steps: Steps) { compare(steps) }
 
 test "the pool agrees with the model over a long, busy run" (seed: u32) {
-  compare(busy_steps(seed))
+  compare(busy_steps(seed, each(Lenders.all)))
+}
+
+test "the pool agrees with the model when waiters have much to lend" (seed: u32) {
+  compare(lopsided_steps(seed, :half))
 }
 
 // Asks again and again, without waiting, for some of each resource and for one that's never free.
@@ -160,14 +164,14 @@ fn keep_trying(timeout: Duration) {
 }
 
 // The model isn't told of the hopeless callers, so whatever difference they made would show.
-test "tries that are turned away make no difference to anyone else" (seed: u32) {
+test "tries that are turned away make no difference to anyone else" (seed: u32, lenders: Lenders) {
   timeout = each(0s, 0s - 1s)
   Permits.add_resource("taken", 1)
   _grant = permits.acquire(permits.Request { name: "", bundle: [("taken", 1)], allowance: 0 }, 0s)
   simulate(
     only: [],
     () => tasks.cancel_when(
-      () => compare(busy_steps(seed)[..20]),
+      () => compare(busy_steps(seed, lenders)[..20]),
       () => cores.each(2, _ => keep_trying(timeout)),
     ),
   )

@@ -125,6 +125,52 @@ test "callers on several cores share one allowance between them" {
   expect outcomes.count(outcome => outcome == :done) == allowance
 }
 
+test "callers on several cores borrow from a lender only what it can spare" {
+  allowance = each(0, 1)
+  Permits.set_capacity("cpu", 5)
+  holder = permits.acquire(Request { name: "holder", bundle: [("ram", 2)], allowance: 0 }, 0s)
+  lender = permits.ask(Request {
+    name: "lender",
+    bundle: [("cpu", 3), ("ram", 1)],
+    allowance,
+    lends: true,
+  })
+
+  small = Request { name: "small", bundle: [("cpu", 1)], allowance: 0 }
+  outcomes = simulate(only: [], () => cores.map([0ms, 0ms, 5ms, 10ms, 20ms], timeout => {
+    _grant = permits.acquire(small, timeout) catch :timed_out { return Outcome.timed_out }
+    _ = tasks.sleep(1h)  // It holds its cpu until all the others have had their answers.
+    Outcome.done
+  }))
+
+  expect outcomes.count(outcome => outcome == :done) == 2 + allowance
+  expect lender.allowance_left() == 0
+  holder.release()
+  expect lender.wait(0s)
+}
+
+test "a stream of borrowers is served while a lender waits, and doesn't delay it" {
+  holder = permits.acquire(Request { name: "holder", bundle: [("ram", 2)], allowance: 0 }, 0s)
+  lender = permits.ask(Request {
+    name: "lender",
+    bundle: [("cpu", 1), ("ram", 1)],
+    allowance: 0,
+    lends: true,
+  })
+
+  simulate(
+    only: [],
+    () => tasks.cancel_when(
+      () => {
+        expect work(1, 0, 0, forever) == :done
+        holder.give_back([("ram", 2)])
+        expect lender.wait(0s)
+      },
+      () => cores.each(3, _ => while tasks.may_wait() { hold_one_cpu() }),
+    ),
+  )
+}
+
 test "a try that fits is granted, even while a larger one is being turned away" {
   small = Request { name: "small", bundle: [("cpu", 1)], allowance: 0 }
   _grant = permits.acquire(small, 0s)
