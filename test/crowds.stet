@@ -22,7 +22,9 @@ type Wants = one_resource | several | several_listed_differently
 
 type Allowances = zero | few | huge | mixed
 
-data Crowd { wants: Wants, allowances: Allowances }
+type Lenders = nobody | half | everyone
+
+data Crowd { wants: Wants, allowances: Allowances, lenders: Lenders }
 
 fn Crowd.member(self, edit rng: random.Rng) -> Request {
   var bundle: List<(Text, Int)> = match @wants {
@@ -38,7 +40,13 @@ fn Crowd.member(self, edit rng: random.Rng) -> Request {
     :mixed => rng.below(3)
   }
 
-  Request { name: "someone", bundle, allowance }
+  lends = match @lenders {
+    :nobody => false
+    :half => rng.below(2) == 0
+    :everyone => true
+  }
+
+  Request { name: "someone", bundle, allowance, lends }
 }
 
 // Only cpu is ever short, so a look at the other resources alone would suggest that everyone fits.
@@ -82,17 +90,20 @@ fn best_time(crowd: Crowd, size: Size, ending: Ending) -> Duration {
 }
 
 fn main() -> u8 {
+  var crowds = List<Crowd>()
+  for allowances in Allowances.all {
+    for wants in Wants.all { crowds.push(Crowd { wants, allowances, lenders: :nobody }) }
+    crowds.push(Crowd { wants: :several, allowances, lenders: :half })
+    crowds.push(Crowd { wants: :one_resource, allowances, lenders: :everyone })
+  }
+
   var code: u8 = 0
-  for wants in Wants.all {
-    for allowances in Allowances.all {
-      for ending in Ending.all {
-        small = best_time(Crowd { wants, allowances }, small_size, ending)
-        large = best_time(Crowd { wants, allowances }, large_size, ending)
-        Console.print(
-          "{wants.name}, {allowances.name}, {ending.name}: {small} in small crowds, and {large} in one"
-        )
-        if large > small * most_slowdown { code = 1 }
-      }
+  for crowd in crowds {
+    for ending in Ending.all {
+      small = best_time(crowd, small_size, ending)
+      large = best_time(crowd, large_size, ending)
+      Console.print("{crowd}, {ending.name}: {small} in small crowds, and {large} in one")
+      if large > small * most_slowdown { code = 1 }
     }
   }
 

@@ -53,6 +53,70 @@ fn serve_batch(allowance: Size) -> Duration {
   }
 }
 
+fn serve_batch_with_lenders(allowance: Size) -> Duration {
+  with Permits = Pool([("cpu", 8), ("memory", 100)]) {
+    job = Request { name: "job", bundle: [("cpu", 1), ("memory", 2)], allowance }
+    jobs = [job, Request { ..job, lends: true }]
+
+    start = Clock.monotonic()
+    line = List.filled_by(50_000, at => permits.ask(jobs[at % 2]))
+    for ticket in take line { ticket.collect(0s).release() }
+
+    time = Clock.monotonic() - start
+    check(Permits.available("cpu") == 8 and Permits.available("memory") == 100, "all is available")
+    time
+  }
+}
+
+fn lender_of(memory: Int) -> Request {
+  Request { name: "lender", bundle: [("gpu", 1), ("memory", memory)], allowance: 0, lends: true }
+}
+
+fn borrower_of(memory: Int) -> Request { Request { ..one("memory"), bundle: [("memory", memory)] } }
+
+// Only the last lender holds anyone up, so a search from the front would go through them all.
+fn hold_up_behind_lenders(amounts_differ: Bool) -> Duration {
+  with Permits = Pool([("gpu", 1), ("memory", 100_000)]) {
+    _gpu = permits.acquire(one("gpu"), 0s)
+
+    start = Clock.monotonic()
+    var line =
+      List.filled_by(50_000, at => permits.ask(lender_of(if amounts_differ { 1 + at } else { 1 })))
+    _last = permits.ask(lender_of(100_000))
+    for _ in 0..50_000 {
+      check(not permits.ask(borrower_of(1)).wait(0s), "the last lender goes first")
+    }
+
+    // A crowd is quick to leave too, though each member has the borrower looked at again.
+    _borrower = permits.ask(borrower_of(1))
+    if not amounts_differ { line.clear() }
+
+    time = Clock.monotonic() - start
+    Permits.set_capacity("memory", 0)  // This ends the line in a single step.
+    time
+  }
+}
+
+// Each job leaves too little for the lenders, so a search by amount would go through them all, only
+// to find that they came later.
+fn serve_ahead_of_lenders() -> Duration {
+  with Permits = Pool([("gpu", 1), ("memory", 1 << 40)]) {
+    _gpu = permits.acquire(one("gpu"), 0s)
+    holder = permits.acquire(borrower_of(1 << 40), 0s)
+    _first = permits.ask(lender_of(1))
+    jobs = List.filled_by(25_000, at => permits.ask(borrower_of(100_000 + at)))
+    _lenders = List.filled_by(25_000, at => permits.ask(lender_of((1 << 40) - at)))
+
+    start = Clock.monotonic()
+    holder.release()
+
+    time = Clock.monotonic() - start
+    check(jobs.all(ticket => ticket.wait(0s)), "every job is granted")
+    Permits.set_capacity("memory", 0)
+    time
+  }
+}
+
 fn drop_all_but_one() -> Duration {
   with Permits = Pool([("gpu", 1)]) {
     holder = permits.acquire(one("gpu"), 0s)
@@ -119,6 +183,14 @@ fn main() -> u8 {
     verdicts.push(is_quick("a batch with allowance {allowance}", serve_batch(allowance), 2s))
   }
 
+  for allowance in [0, 5] {
+    time = serve_batch_with_lenders(allowance)
+    verdicts.push(is_quick("a batch that half lends, with allowance {allowance}", time, 2s))
+  }
+
+  verdicts.push(is_quick("waiting behind a crowd of lenders", hold_up_behind_lenders(false), 2s))
+  verdicts.push(is_quick("waiting behind different lenders", hold_up_behind_lenders(true), 2s))
+  verdicts.push(is_quick("one release ahead of different lenders", serve_ahead_of_lenders(), 2s))
   verdicts.push(is_quick("leaving in a shuffled order", drop_all_but_one(), 2s))
   verdicts.push(
     is_quick("one release for different bundles", serve_different_bundles_at_once(), 2s)

@@ -22,9 +22,10 @@ type Job =
   | pass_waiter
   | join_and_leave
   | leave_for_next
+  | ask_available
 
 // What those in the other line want.
-type Others = one_bundle | different_amounts | different_resources
+type Others = one_bundle | different_amounts | different_resources | lending_different_amounts
 
 fn request(resource: Str, amount: Int, allowance: Size = 5) -> Request {
   Request { name: "someone", bundle: [(resource, amount)], allowance }
@@ -114,6 +115,11 @@ fn time_job(job: Job) -> Duration {
         }
       )
     }
+    :ask_available => {
+      _grant = permits.acquire(request("cpu", 1), 0s)
+      _lender = permits.ask(Request { ..request("cpu", count, allowance: 0), lends: true })
+      timed(() => for _ in 0..count { _ = Permits.available("cpu") })
+    }
   }
 }
 
@@ -121,6 +127,7 @@ fn other_request(others: Others, at: Size, allowance: Size) -> Request {
   match others {
     :one_bundle => request("gpu", 1, allowance)
     :different_amounts => request("gpu", 1 + at, allowance)
+    :lending_different_amounts => Request { ..request("gpu", 1 + at, allowance), lends: true }
     :different_resources => {
       Permits.add_resource("file {at}", 1)
       Request { name: "someone", bundle: [("gpu", 1), ("file {at}", 1)], allowance }
