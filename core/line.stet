@@ -5,7 +5,7 @@ part promises
 
 import ./agenda { Agenda }
 import ./bundles { Bundle, Count, amount_of }
-import ./ledger { Holder, Ledger, PastGrant }
+import ./ledger { Holder, Ledger, PastGrant, free_in }
 import ./problems { Problem }
 import ./waiters { Waiter, Waiters, is_same_request }
 
@@ -375,6 +375,27 @@ fn grant(edit ledger: Ledger, edit waiters: Waiters, take request: Waiter) {
 
   claim grants_within_capacity(old ledger, ledger) and only_grants(old ledger, ledger)
 
+  // An earlier lender whose allowance has run out is left all that it wants of what was granted.
+  claim every id, lender in (old waiters).by_id {
+    if id < (old request).id and lender.lends and lender.passes >= lender.allowance {
+      every resource, wanted in lender.bundle {
+        if (old request).bundle.has(resource) {
+          ledger.held(resource) + wanted <= ledger.capacity(resource)
+        }
+      }
+    }
+  }
+
+  // A lender that's left all that it wants of what was granted keeps its allowance.
+  claim every id, lender in (old waiters).by_id {
+    if lender.lends and waiters.by_id[id].passes != lender.passes {
+      any resource, wanted in lender.bundle {
+        (old request).bundle.has(resource)
+          and ledger.held(resource) + wanted > ledger.capacity(resource)
+      }
+    }
+  }
+
   // A grant never helps anyone else.
   claim every id, waiter in waiters.by_id {
     if (old waiters).is_blocked(old ledger, id, waiter.bundle) {
@@ -385,4 +406,30 @@ fn grant(edit ledger: Ledger, edit waiters: Waiters, take request: Waiter) {
   Waiter { id, name, bundle, .. } = take request
   waiters.count_pass(ledger, id, bundle)
   ledger.grant(id, Holder { name, bundle })
+  prove every resource: Text {
+    free_in(ledger.resources, resource) <= free_in((old ledger).resources, resource)
+  }
+
+  prove every other, waiter in waiters.by_id {
+    times_passed(ledger, waiter)
+      == times_passed(old ledger, waiter)
+        + Int(other < id and waiter.competes_with((old ledger).resources, (old request).bundle))
+  }
+
+  prove every other, waiter in waiters.by_id {
+    times_passed(old ledger, waiter) == times_passed(old ledger, (old waiters).by_id[other])
+  } by {
+    same_request_is_passed_as_often(old ledger, waiter, (old waiters).by_id[other])
+  }
+
+  prove every _, waiter in waiters.by_id { waiter.passes == times_passed(ledger, waiter) }
+  prove every other, earlier in (old waiters).by_id {
+    every resource: Text {
+      every amount: Int {
+        if earlier.holds_up(old ledger, resource, amount) {
+          waiters.by_id[other].holds_up(ledger, resource, amount)
+        }
+      }
+    }
+  }
 }

@@ -94,6 +94,11 @@ pub spec fn times_passed(ledger: Ledger, waiter: Waiter) -> Int {
   )
 }
 
+proof fn same_request_is_passed_as_often(ledger: Ledger, a: Waiter, b: Waiter) {
+  require is_same_request(a, b)
+  claim times_passed(ledger, a) == times_passed(ledger, b)
+}
+
 // This much of the resource isn't held, and none of it is being saved for a waiter.
 pub spec fn Line.is_free(self, resource: Str, amount: Int) -> Bool {
   amount == 0

@@ -64,6 +64,11 @@ spec fn Waiter.saves(self, resource: Str) -> Bool {
   @passes >= @allowance and not @lends and @bundle.has(resource)
 }
 
+// How much of the resource has to be left free for it, if it lends.
+spec fn Waiter.reserved(self, resource: Str) -> Int {
+  if @passes >= @allowance and @lends { bundles.amount_of(@bundle, resource) } else { 0 }
+}
+
 spec fn Waiter.reserves(self, key: (Text, Int)) -> Bool {
   @passes >= @allowance and @lends and has_range(@bundle, key)
 }
@@ -199,11 +204,12 @@ pub fn Waiters.is_saved_before(self, resource: Text, id: Int) -> Bool {
 
 // Whether an earlier lender that can't be passed wants more of the resource than is `left`.
 fn Waiters.reserves_more_than(self, resource: Str, left: Count, id: Int) -> Bool {
-  claim result == any _, earlier in @by_id {
-    earlier.id < id
-      and earlier.passes >= earlier.allowance
-      and earlier.lends
-      and bundles.amount_of(earlier.bundle, resource) > left
+  claim result == any _, earlier in @by_id { earlier.id < id and earlier.reserved(resource) > left }
+
+  prove every _, lender in @by_id {
+    if lender.passes >= lender.allowance and lender.lends and lender.bundle.has(resource) {
+      @reserving.has((resource, ranges.whole), lender.id)
+    }
   }
 
   // Usually there's no such lender for any amount, which takes just one lookup.
@@ -212,6 +218,9 @@ fn Waiters.reserves_more_than(self, resource: Str, left: Count, id: Int) -> Bool
 }
 
 fn Waiters.is_reserved_before(self, resource: Str, range: Int, id: Int) -> Bool {
+  claim result
+    == any _, earlier in @by_id { earlier.id < id and earlier.reserves((resource, range)) }
+
   @reserving.oldest((copy resource, range)) is some(lender) and lender < id
 }
 
@@ -225,12 +234,36 @@ pub fn Waiters.available(self, ledger: Ledger, resource: Text, id: Int) -> Count
   }
 
   if @is_saved_before(resource, id) { return 0 }
-  var reserved = 0
-  for lender in @reserving.before((resource, ranges.whole), id) {
-    reserved = max(reserved, @by_id[lender].bundle[resource])
+  max(ledger.free(resource) - @most_reserved_before(resource, id), 0)
+}
+
+// The most of the resource that any one earlier lender wants, of those that can't be passed.
+fn Waiters.most_reserved_before(self, resource: Str, id: Int) -> Count {
+  claim every _, earlier in @by_id {
+    if earlier.id < id { earlier.reserved(resource) <= result }
   }
 
-  max(ledger.free(resource) - reserved, 0)
+  claim result == 0
+    or any _, earlier in @by_id { earlier.id < id and earlier.reserved(resource) == result }
+
+  lenders = @reserving.before((resource, ranges.whole), id)
+  prove every i, earlier in @by_id {
+    lenders.has(i) == (i < id and earlier.reserved(resource) > 0)
+  }
+
+  var most: Count = 0
+  for at, lender in lenders {
+    invariant every i, earlier in @by_id {
+      if lenders[..at].has(i) { earlier.reserved(resource) <= most }
+    }
+
+    invariant most == 0
+      or any _, earlier in @by_id { earlier.id < id and earlier.reserved(resource) == most }
+
+    most = max(most, @by_id[lender].bundle[resource])
+  }
+
+  most
 }
 
 // Returns the resource's next front whose bundle fits, from `start` on. The caller knows that all
@@ -324,6 +357,8 @@ pub fn Waiters.count_pass(edit self, ledger: Ledger, granted: Int, bundle: Bundl
 
     edit waiter = @by_id[id]
     if waiter.lends and waiter.spares_all(ledger, bundle) { continue }
+    prove waiter.competes_with(ledger.resources, bundle)
+    prove (old @by_id)[id].competes_with(ledger.resources, bundle)
     waiter.passes += 1
     if not waiter.can_be_passed() { start_saving(edit @saving, edit @reserving, waiter) }
   }
@@ -356,7 +391,7 @@ fn Waiters.wanting_any_before(self, end: Int, bundle: Bundle) -> List<Int> {
 // Files a waiter whose allowance has run out.
 fn start_saving(edit saving: Index<Text>, edit reserving: Index<(Text, Int)>, waiter: Waiter) {
   if waiter.lends {
-    for key in ranges_of(waiter.bundle) { reserving.add(key, waiter.id) }
+    file_by_range(edit reserving, waiter.bundle, waiter.id)
   } else {
     file(edit saving, waiter.bundle, waiter.id)
   }
@@ -364,9 +399,47 @@ fn start_saving(edit saving: Index<Text>, edit reserving: Index<(Text, Int)>, wa
 
 fn stop_saving(edit saving: Index<Text>, edit reserving: Index<(Text, Int)>, waiter: Waiter) {
   if waiter.lends {
-    for key in ranges_of(waiter.bundle) { reserving.remove(key, waiter.id) }
+    unfile_by_range(edit reserving, waiter.bundle, waiter.id)
   } else {
     unfile(edit saving, waiter.bundle, waiter.id)
+  }
+}
+
+fn file_by_range(edit index: Index<(Text, Int)>, bundle: Bundle, id: Int) {
+  claim every key: (Text, Int) {
+    every i: Int {
+      index.has(key, i) == ((old index).has(key, i) or (i == id and has_range(bundle, key)))
+    }
+  }
+
+  keys = ranges_of(bundle)
+  for at, key in keys {
+    invariant every k: (Text, Int) {
+      every i: Int {
+        index.has(k, i) == ((old index).has(k, i) or (i == id and keys[..at].has(k)))
+      }
+    }
+
+    index.add(key, id)
+  }
+}
+
+fn unfile_by_range(edit index: Index<(Text, Int)>, bundle: Bundle, id: Int) {
+  claim every key: (Text, Int) {
+    every i: Int {
+      index.has(key, i) == ((old index).has(key, i) and not (i == id and has_range(bundle, key)))
+    }
+  }
+
+  keys = ranges_of(bundle)
+  for at, key in keys {
+    invariant every k: (Text, Int) {
+      every i: Int {
+        index.has(k, i) == ((old index).has(k, i) and not (i == id and keys[..at].has(k)))
+      }
+    }
+
+    index.remove(key, id)
   }
 }
 
@@ -375,7 +448,19 @@ fn ranges_of(bundle: Bundle) -> List<(Text, Int)> {
 
   var keys = List<(Text, Int)>()
   for resource, amount in bundle {
-    for range in ranges.around(amount) { keys.push((resource, range)) }
+    invariant every key: (Text, Int) {
+      keys.has(key) == (has_range(bundle, key) and not _rest.has(key.0))
+    }
+
+    starts = ranges.around(amount)
+    spec before = keys
+    for at, start in starts {
+      invariant every key: (Text, Int) {
+        keys.has(key) == (before.has(key) or (key.0 == resource and starts[..at].has(key.1)))
+      }
+
+      keys.push((resource, start))
+    }
   }
 
   keys
