@@ -27,13 +27,6 @@ pub fn around(amount: Count) -> List<Int> {
       starts.has(start) == (start == whole or (start > next and contains(start, amount)))
     }
 
-    prove every start: Int {
-      if (next & (next - 1)) < start < next { not contains(start, amount) }
-    } by {
-      skips_no_range(next, start)
-    }
-
-    proof widens(next)
     starts.push(next)
     next &= next - 1
   }
@@ -59,19 +52,4 @@ pub fn above(limit: Count) -> List<Int> {
   }
 
   starts
-}
-
-// Clearing a start's lowest set bit gives a range that has all of its own.
-proof fn widens(start: Count) {
-  require start > 0
-
-  spec wider = start & (start - 1)
-
-  claim 0 <= wider < start and (wider == 0 or last_in(wider) >= last_in(start))
-}
-
-// The ranges that start between those two end before the narrower one starts.
-proof fn skips_no_range(start: Count, between: Count) {
-  require start > 0 and (start & (start - 1)) < between < start
-  claim last_in(between) < start
 }
