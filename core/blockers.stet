@@ -78,9 +78,12 @@ fn add_earlier_waiters(edit found: List<Blocker>, line: Line, waiter: Waiter) {
 
     if id >= waiter.id or earlier.can_be_passed() { continue }
     var amounts = overlap(earlier.bundle, waiter.bundle)
-    amounts.retain(
-      ((resource, _)) => not earlier.spares(line.ledger, resource, waiter.bundle[resource])
-    )
+    if earlier.lends {
+      amounts.retain(
+        ((resource, _)) => not earlier.spares(line.ledger, resource, waiter.bundle[resource])
+      )
+    }
+
     if amounts.is_empty() { continue }
     found.push(Blocker { id, name: earlier.name, reason: :goes_first, amounts })
   }

@@ -191,7 +191,8 @@ pub fn Waiters.must_wait(self, ledger: Ledger, id: Int, bundle: Bundle) -> Bool 
 
   not ledger.fits(bundle) or bundle.any((resource, amount) => {
     @is_saved_before(resource, id)
-      or @reserves_more_than(resource, ledger.free(resource) - amount, id)
+      or (not @reserving.is_empty()
+        and @reserves_more_than(resource, ledger.free(resource) - amount, id))
   })
 }
 
