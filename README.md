@@ -1,5 +1,5 @@
 # permits
-A waiting list for bundles of counted resources, such as three connections and two units of memory. A bundle is granted all at once. Later requests that fit may go ahead of one that's waiting, until its *allowance* runs out. From then on, the resources that it wants are saved for it.
+A waiting list for bundles of counted resources, such as three connections and two units of memory. A bundle is granted all at once. Later requests that fit may go ahead of one that's waiting, until its *allowance* runs out. From then on, the resources that it wants are saved for it, unless it *lends* what it doesn't need.
 
 ## Using it
 Run `stet add PATH/TO/THIS/FOLDER you/permits` in your project, and write `may use tasks`, indented, below its line in package.stet.
@@ -53,47 +53,76 @@ demo/main.stet is a whole program, which `stet run demo/main.stet` runs.
 Calls fail with a `permits.Problem`: `:timed_out`, `:canceled`, or one of `:too_large`, `:unknown_resource`, `:duplicate_resource`, `:negative_amount` and `:not_held`, which name the resource.
 
 - **Dropping a grant or a ticket releases it,** and so does a panic in the work that owns it. So keep it in a variable, since `_ = permits.acquire(…)` gives it straight back.
-- **Two requests compete if they want any of the same resource.** Only a competitor can block a request, though it may be waiting for something else itself. An allowance of 0 means that no later competitor goes first.
+- **Two requests compete if they want any of the same resource,** unless the earlier one lends. Only a competitor can block a request, though it may be waiting for something else itself. An allowance of 0 means that no later competitor goes first.
 - **Ask for all that you need in one bundle.** If you ask again while you hold a grant, you may be put behind a request that's waiting for that grant, until one of you times out.
 
+## Lending
+Once a waiter's allowance has run out, all of each resource that it names stands idle, however little it wants. With `lends: true`, only the amounts that it wants are saved:
+
+```stet
+with Permits = Pool([("gpu", 1), ("memory", 1000)]) {
+  ann = permits.acquire(Request { name: "ann", bundle: [("gpu", 1)], allowance: 0 }, 0s)
+  job = Request { name: "bo", bundle: [("gpu", 1), ("memory", 100)], allowance: 0, lends: true }
+  bo = permits.ask(job)
+
+  // While bo waits for the gpu, others can have 900 memory. If it didn't lend, they'd have none.
+  Console.print("{Permits.available("memory") else 0} memory is available")
+  cy = permits.acquire(Request { name: "cy", bundle: [("memory", 900)], allowance: 0 }, 0s)
+
+  ann.release()
+  bo.collect(0s).release()  // Its 100 were left free, so it didn't have to wait for cy.
+  cy.release()
+}
+```
+
+- **A later request competes with a lender only if it would leave too little.** That's when both want a resource, and the grant would leave less of it free than the lender wants. Then it uses one of the lender's allowance, or waits if none is left. Otherwise it does neither.
+- **That's judged once for each grant,** by what's free just before it. What's free is the capacity less what's held, and never below 0.
+- **Each lender is judged alone.** The amounts of several aren't added up, so what was left for two lenders may serve only the older one.
+- **What was lent is an ordinary grant, and is never taken back.** If an older waiter or a shrink takes what was left for a lender, it may have to wait for those that it lent to.
+- **A lender is a blocker only while the two compete,** and is listed with just the resources that they compete for.
+
 ## Long lines
-- **A crowd that waits for one bundle costs each member about the same, however large it is.** That goes for being served, timing out and leaving, in any order and with any allowances.
+- **A crowd that waits for one bundle costs each member about the same, however large it is.** That goes for being served, timing out and leaving, in any order, with any allowances, and whichever of them lend.
 - **A line doesn't slow a call that it has nothing to do with.** That's one that competes neither with the request nor with any waiter that it affects.
 
 These limits remain, and other callers wait while a call runs:
-- A grant takes time in proportion to the waiters that it passes.
-- A call that frees a resource, or a waiter that leaves once its allowance has run out, may look at one waiter for each different bundle that competes. So serving a line takes time in the square of its length if no two want the same bundle. Rounding amounts to a few sizes avoids that.
+- A grant takes time in proportion to the earlier waiters that want any of its resources, even lenders whose allowances it doesn't use.
+- A call that frees a resource, or a waiter that leaves once its allowance has run out, may look at one waiter for each different bundle that names the same resources, whether or not it lends. So serving a line takes time in the square of its length if no two want the same bundle. Rounding amounts to a few sizes avoids that.
 - A change of capacity and a list of blockers take time in proportion to the whole pool.
+- Asking what's available may look through the lenders that want that resource.
 
 | On our machine | Time |
 |-|-|
 | Acquiring and releasing, with no line | 0.2 µs |
 | Handing a resource to one waiter, with or without 20,000 waiting for another | 1 µs |
-| Serving a line of 50,000 for one bundle, or all of them leaving | 0.1 s |
+| Acquiring and releasing what one waiter lends | 0.8 µs |
+| Serving a line of 50,000 for one bundle, or all of them leaving, whether or not they lend | 0.1 s |
 | 50,000 tasks that each hold 1 of 8 cpu for 1 ms | 7 s, nearly all of it their own |
 | Telling the last of 50,000 tasks that its timeout of 1 s is up | 1.1 s from the start |
 | Serving a line of 50,000 for 100 different bundles | 0.3 s |
 | Serving a line in which no two want the same bundle | 0.3 s for 5,000, and 50 s for 50,000 |
-| One grant that passes 50,000 waiters | 1 ms |
+| One grant that passes 50,000 waiters | 1 ms, or 2 ms if they lend |
 | A change of capacity, with 50,000 waiting | 1 ms, or 30 ms if it refuses them all |
 | Listing 50,000 blockers | 5 ms |
 
 ## What's proved
-These are proved of the pool, for any sequence of calls. A bundle here is the list that its caller wrote, with repeats added up.
+These are proved of the pool, for any sequence of calls. A bundle here is the list that its caller wrote, with repeats added up. A request competes with a lender only if it would leave too little, as above.
 - A new grant never leaves more of any of its resources held than the capacity, and what counts as held is exactly the sum of the grants. Capacities are just what callers set them to.
-- The pool accepts a request that can wait, unless an amount is negative or a total is more than the capacity. It keeps the request's name, bundle and allowance, under an id that it has never used before.
-- A request with a timeout of 0s never stands in line. The pool grants it if its bundle is free and isn't saved for a waiter, and otherwise refuses it.
+- The pool accepts a request that can wait, unless an amount is negative or a total is more than the capacity. It keeps the request's name, bundle, allowance and whether it lends, under an id that it has never used before.
+- A request with a timeout of 0s never stands in line. The pool grants it if its bundle is free and it competes with no waiter whose allowance has run out, and otherwise refuses it.
 - A waiter holds nothing. It stays in line until it gets its whole bundle, leaves, or is refused by a shrink below what it wants. That refusal names the resource that shrank, and stands until the ticket is dropped.
-- No waiter is passed by later, competing requests more often than its allowance.
+- No waiter is passed by later, competing requests more often than its allowance. What's left of a waiter's allowance is exactly what those grants haven't used, and there's no answer once it has stopped waiting.
+- Once a lender's allowance has run out, a later request is granted a resource that it wants only if that leaves its whole amount free. A request that leaves enough for a lender neither waits for it nor uses its allowance.
+- What's available of a resource is exactly the most that a new request for it alone would be granted. Only an unknown resource has no answer.
 - Of the waiters that could be granted, the oldest goes first.
 - A grant changes only when its own holder gives some back or releases it. A change of capacity never alters one.
-- A request waits only if some of its bundle isn't free, or is saved for an earlier waiter whose allowance has run out. The first in line is always waiting for something that's held.
+- A request waits only if some of its bundle isn't free, or it competes with an earlier waiter whose allowance has run out. The first in line is always waiting for something that's held.
 - A waiter always has a blocker. Its blockers are exactly the holders of what it lacks and the earlier waiters that it may not pass, each once and oldest first, with their true names and amounts.
 - Giving back takes exactly that much from the grant, and giving back more than it holds is refused. A call that the pool refuses changes nothing, and a request that has ended never comes back.
 - Each waiter that's granted or refused is sent a wake in the same call, and none is decided twice.
 
 These are proved of the calls that you make:
-- `ask`, `acquire` and `give_back` hand the pool the request or the list that you wrote. `wait`, `held` and `blockers` return what the pool answered.
+- `ask`, `acquire` and `give_back` hand the pool the request or the list that you wrote. `wait`, `held`, `blockers` and `allowance_left` return what the pool answered.
 - `acquire` and `collect` return a Grant only once the pool has said that it's granted.
 - `acquire`, `collect` and `wait` fail only if the pool refused the request, a wait ended without the grant, or the task was found to be canceled or late.
 - A ticket or a grant is used or dropped in a pool only after that pool has said that it issued it.
@@ -106,10 +135,10 @@ The proofs are about one call at a time. They say nothing about time, or that a 
 - That `release`, a drop, a timeout, a panic or a memory limit gives up the request. What the pool then does is proved.
 - Which Problem a refused call fails with, apart from a shrink's.
 - That a blocker's amounts name each resource once.
-- That a large crowd stays quick, and that a line doesn't slow calls that it has nothing to do with. The scripts in test/ time both.
+- That a large crowd stays quick, and that a line doesn't slow calls that it has nothing to do with. The scripts in test/ time both, with and without lenders.
 - That a pool tells its own tickets and grants from another's.
 
-Both the line and the public calls are compared with a slow model, and simulations race callers on several cores.
+Both the line and the public calls are compared with a slow model, where nobody, some or all lend, and simulations race callers on several cores.
 
 ## What's checked at run time
 Using or dropping a ticket or a grant under another pool than its own panics.
