@@ -6,7 +6,7 @@ None.
 ## Rules that must always hold
 1. I'm never granted a resource if that would put more of it in use than its capacity.
 2. I get my whole bundle at once, and hold none of it while I wait.
-3. Later requests that compete with mine go ahead of it no more often than my allowance.
+3. Later requests that compete with mine go ahead of it no more often than my allowance. A holder that takes more is making such a request, even if its grant is older than my place in line.
 4. Nobody takes my grant away, even by shrinking the capacity.
 5. I don't wait if my bundle fits and it competes with no earlier waiter whose allowance has run out.
 6. Nothing is lost or returned twice, even if I time out, am canceled or panic. The one exception is a ticket or a grant that's used or dropped under another pool, which panics and doesn't return it.
@@ -16,6 +16,9 @@ None.
 10. If I lend and my allowance has run out, no later request is granted a resource that I want unless it leaves my whole amount of it free.
 11. If I lend, a request that leaves enough for me neither waits for me nor uses my allowance.
 12. If nobody lends, the rules for lenders change no answer.
+13. If I take more, I get all of the extra or none of it, and a call that fails changes nothing.
+14. Taking more never puts more of a resource in use than its capacity.
+15. Whatever I took goes back exactly once, with the rest of my grant.
 
 ## Other rules
 - Grants that were made before a shrink may come to more than the new capacity. None of that resource is granted until enough has come back.
@@ -24,15 +27,18 @@ None.
 - A waiter that lends competes with a later request for a resource only if both want it, and granting the later one would leave less of it free than the lender wants. What's free is the capacity less what's held, and never below 0.
 - Competing is judged once for each grant, by what's free just before it, and for each lender alone. What was lent is an ordinary grant.
 - A holder that asks again is a new request, with no special place in line.
+- Taking more is judged as a new request for just the extra, with a timeout of 0s. So it uses one of the allowance of each waiter that the extra competes with, and fails with `:timed_out` if one of them has none left. What the grant already holds competes with nobody.
+- Taking more fails with `:too_large` if the grant alone would then hold more of a listed resource than its capacity. That comes before `:timed_out`, as a negative amount and an unknown resource do. A resource that isn't listed doesn't matter, even if it has shrunk below what the grant holds.
+- A grant that takes more keeps its name, its id and its place among blockers. It may take resources that it never had, even after giving everything back.
 - When several waiters could be granted, the oldest goes first.
-- In a bundle, a resource that's named twice has its amounts added up, and an amount of 0 is left out. An empty bundle is granted at once.
+- In a bundle or a list of extras, a resource that's named twice has its amounts added up, and an amount of 0 is left out. An empty bundle is granted at once, and taking an empty list changes nothing.
 - A call that's refused changes nothing.
 - Blockers are listed oldest first. They're all the holders of each resource that the waiter lacks, and all the earlier waiters whose allowances have run out and that compete with it right now, with just the resources that they compete for.
 - A waiter that lacks room for a resource competes for it with every earlier lender that wants it, since it couldn't leave them any.
 - A ticket tells how much of its allowance is left, and answers nothing once it's granted or refused.
 - What's available of a resource is the most that a new request for it alone would be granted right now, or 0. An unknown resource has no answer.
-- A task that's already canceled or past its deadline can't join the line, even for a bundle that's free.
+- A task that's already canceled or past its deadline can't join the line or take more, even for a list that's free or empty.
 - A negative timeout counts as 0s.
-- An `acquire` with 0s that's turned away holds nobody up. It lets other tasks run before it fails, so a loop of them doesn't starve the holders.
+- An `acquire` with 0s that's turned away holds nobody up. It lets other tasks run before it fails, so a loop of them doesn't starve the holders. So does a call to take more, whatever it's refused for.
 - If a grant is made just as the timeout ends, the caller gets either the grant or `:timed_out`. In the second case the bundle goes straight back.
 - Using or dropping a ticket or a grant under another `with Permits` than its own panics, and doesn't return it.
