@@ -71,6 +71,18 @@ pub spec fn overlap(a: Bundle, b: Bundle) -> Bool {
   any resource, _ in a { b.has(resource) }
 }
 
+pub fn add(edit bundle: Bundle, extra: Bundle) {
+  proved require every resource, amount in extra {
+    amount_of(bundle, resource) + amount <= Int.max_value()
+  }
+
+  claim every resource: Text {
+    amount_of(bundle, resource) == amount_of(old bundle, resource) + amount_of(extra, resource)
+  }
+
+  for resource, amount in extra { bundle[resource] = amount_of(bundle, resource) + amount }
+}
+
 pub fn subtract(edit bundle: Bundle, part: Bundle) {
   proved require every resource, amount in part { amount <= amount_of(bundle, resource) }
   claim every resource: Text {

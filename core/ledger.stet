@@ -8,8 +8,9 @@ pub data Usage { capacity: Count, held: Count = 0 }
 
 pub data Holder { name: Text, bundle: Bundle }
 
-// A grant as it was made, and how the resources stood just before it.
-pub data PastGrant { id: Int, bundle: Bundle, before: Map<Text, Usage> }
+// A bundle as it was granted or added to the grant `id`, and how the resources stood just before.
+// It went ahead of the waiters whose ids are less than `place`.
+pub data PastGrant { id: Int, place: Int, bundle: Bundle, before: Map<Text, Usage> }
 
 // A grant's key is the id of the request that it answers.
 pub type Ledger {
@@ -17,11 +18,10 @@ pub type Ledger {
   pub readonly grants: Map<Int, Holder> = Map(),
   pub readonly history: ProofOnly<List<PastGrant>> = proof_only([]),  // Every grant ever made.
 }
+  // Nothing is held that the history doesn't show.
   claim every id, holder in @grants {
-    any past in @history {
-      past.id == id and every resource: Text {
-        amount_of(holder.bundle, resource) <= amount_of(past.bundle, resource)
-      }
+    (any past in @history { past.id == id }) and every resource: Text {
+      amount_of(holder.bundle, resource) <= ever_granted(@history, id, resource)
     }
   }
 
@@ -30,6 +30,10 @@ pub type Ledger {
     held_in(@resources, resource)
       == @grants.values().sum(holder => amount_of(holder.bundle, resource))
   }
+
+spec fn ever_granted(history: [PastGrant], id: Int, resource: Str) -> Int {
+  history.sum(past => if past.id == id { amount_of(past.bundle, resource) } else { 0 })
+}
 
 spec fn held_in(resources: Map<Text, Usage>, resource: Str) -> Int {
   resources.get(resource)?.held else 0
@@ -88,7 +92,8 @@ pub fn Ledger.grant(edit self, id: Int, take holder: Holder) {
   claim identical(@grants.get(id), some(old holder))
   claim identical(
     @history,
-    old @history + [PastGrant { id, bundle: (old holder).bundle, before: old @resources }],
+    old @history
+      + [PastGrant { id, place: id, bundle: (old holder).bundle, before: old @resources }],
   )
   claim every other: Int {
     other == id or identical(@grants.get(other), (old @grants).get(other))
@@ -99,9 +104,33 @@ pub fn Ledger.grant(edit self, id: Int, take holder: Holder) {
       and @held(resource) == (old self).held(resource) + amount_of((old holder).bundle, resource)
   }
 
-  @history = proof_only(@history + [PastGrant { id, bundle: holder.bundle, before: @resources }])
+  @history =
+    proof_only(@history + [PastGrant { id, place: id, bundle: holder.bundle, before: @resources }])
   for resource, amount in holder.bundle { @resources[resource].held += amount }
   @grants[id] = holder
+}
+
+// Adds to a grant. `place` is only for the history.
+pub fn Ledger.take_more(edit self, id: Int, extra: Bundle, place: Int) {
+  proved require @fits(extra) and @grants.has(id)
+  claim @grants.get(id)?.name == (old @grants).get(id)?.name
+  claim identical(
+    @history,
+    old @history + [PastGrant { id, place, bundle: extra, before: old @resources }],
+  )
+  claim every other: Int {
+    other == id or identical(@grants.get(other), (old @grants).get(other))
+  }
+
+  claim every resource: Text {
+    @capacity(resource) == (old self).capacity(resource)
+      and @held(resource) == (old self).held(resource) + amount_of(extra, resource)
+      and @held_by(id, resource) == (old self).held_by(id, resource) + amount_of(extra, resource)
+  }
+
+  @history = proof_only(@history + [PastGrant { id, place, bundle: extra, before: @resources }])
+  for resource, amount in extra { @resources[resource].held += amount }
+  bundles.add(edit @grants[id].bundle, extra)
 }
 
 // Returns part of a grant. The grant lasts until it's released, even if nothing is left of it.

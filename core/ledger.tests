@@ -43,3 +43,16 @@ test "after a shrink, nothing fits until enough has come back" {
   ledger.give_back(1, one_cpu)
   expect ledger.fits(one_cpu)
 }
+
+test "what a grant takes later comes back with the rest, and only once" {
+  var ledger = ledger_with_ann()
+  ledger.set_capacity("disk", 5)
+  ledger.take_more(1, bundles.of([("cpu", 1), ("disk", 2)]), place: 2)
+  expect ledger.held("cpu") == 4 and ledger.held("ram") == 2 and ledger.held("disk") == 2
+  expect ledger.grants[1]
+    == Holder { name: "ann", bundle: bundles.of([("cpu", 4), ("ram", 2), ("disk", 2)]) }
+
+  ledger.release(1)
+  ledger.release(1)
+  expect ledger.resources.all((_, usage) => usage.held == 0) and ledger.grants.is_empty()
+}

@@ -16,7 +16,7 @@ pub type Line {
 }
   claim every id, _ in @waiters.by_id { 0 < id < @next_id }
   claim every id, _ in @ledger.grants { id < @next_id }
-  claim every past in @ledger.history { past.id < @next_id }
+  claim every past in @ledger.history { past.id < @next_id and past.place <= @next_id }
   claim @next_id > 0
 
   // A waiter holds nothing, wants a bundle that could be granted, and hasn't been passed more often
@@ -363,6 +363,7 @@ fn grant(edit ledger: Ledger, edit waiters: Waiters, take request: Waiter) {
     (old ledger).history + [
       PastGrant {
         id: (old request).id,
+        place: (old request).id,
         bundle: (old request).bundle,
         before: (old ledger).resources,
       },

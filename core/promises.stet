@@ -90,7 +90,7 @@ spec fn only_serves(before: Ledger, waiting: Waiters, after: Ledger, left: Waite
 // This counts the grants themselves, and doesn't rely on the waiter's own counter.
 pub spec fn times_passed(ledger: Ledger, waiter: Waiter) -> Int {
   ledger.history.count(
-    past => past.id > waiter.id and waiter.competes_with(past.before, past.bundle)
+    past => past.place > waiter.id and waiter.competes_with(past.before, past.bundle)
   )
 }
 
