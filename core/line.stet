@@ -30,7 +30,9 @@ pub type Line {
   claim every pub method except [add_resource, set_capacity] {
     keeps_capacities(old @ledger, @ledger, none)
   }
-  claim every pub method except [give_back, leave] { keeps_grants(old @ledger, @ledger, none) }
+  claim every pub method except [take_more, give_back, leave] {
+    keeps_grants(old @ledger, @ledger, none)
+  }
 
   // Neither an id nor a pass is ever forgotten, and a request that has ended never comes back.
   claim every pub method { @next_id >= old @next_id }
@@ -170,6 +172,48 @@ pub fn Line.ask(
   request = Waiter { id, name, bundle, allowance, lends }
   if must_wait { @waiters.add(request) } else { grant(edit @ledger, edit @waiters, request) }
   id
+}
+
+// Adds to a grant, if the extra needn't wait. It's judged at the end of the line and not by the
+// grant's own id, or a holder could pass younger waiters without limit. Nobody else is granted
+// because of it.
+pub fn Line.take_more(edit self, id: Int, extra: Bundle) fails Problem {
+  proved require @ledger.grants.has(id)
+  claim succeeds
+    == ((old self).has_free(extra) and every resource, amount in extra {
+      (old @ledger).held_by(id, resource) + amount <= (old @ledger).capacity(resource)
+    })
+
+  claim if fails { identical(self, old self) }
+  claim keeps_grants(old @ledger, @ledger, id)
+  claim @ledger.grants.get(id)?.name == (old @ledger).grants.get(id)?.name
+  claim if succeeds {
+    every resource: Text {
+      @ledger.held_by(id, resource)
+        == (old @ledger).held_by(id, resource) + amount_of(extra, resource)
+    }
+  }
+
+  claim every _, waiter in old @waiters.by_id { @serves(waiter) }
+
+  // It counts as a pass of each waiter that it competes with, whichever of them came first.
+  claim if succeeds {
+    every _, waiter in old @waiters.by_id {
+      times_passed(@ledger, waiter)
+        == times_passed(old @ledger, waiter)
+          + Int(waiter.competes_with((old @ledger).resources, extra))
+    }
+  }
+
+  for resource, amount in extra {
+    usage = @ledger.resources.get(resource) else fail Problem.unknown_resource(resource)
+    if amount > usage.capacity - @ledger.held_by(id, resource) { fail Problem.too_large(resource) }
+  }
+
+  place = @next_id
+  if @waiters.must_wait(@ledger, place, extra) { fail Problem.timed_out }
+  @waiters.count_pass(@ledger, place, extra)
+  @ledger.take_more(id, extra, place)
 }
 
 // The most of a resource that a new request for it alone would be granted.

@@ -63,6 +63,31 @@ test "all of a bundle's resources are saved for it, until it leaves" {
   expect line.leave(both) == []
 }
 
+test "an extra passes a waiter exactly as often as it allows, whichever of them came first" {
+  allowance = each(0..4)
+  var line = line_with([("cpu", 9)])
+  older = line.ask_for([("cpu", 1)])
+  large = line.ask_for([("cpu", 9)], allowance)
+  holder = each(older, line.ask_for([]))
+  one_cpu = bundles.of([("cpu", 1)])
+  for _ in 0..allowance { line.take_more(holder, one_cpu) }
+  expect line.take_more(holder, one_cpu) fails :timed_out
+  expect line.ledger.held("cpu") == 1 + allowance and line.waiters.by_id[large].passes == allowance
+}
+
+test "an extra that's refused changes nothing" {
+  var line = line_with([("cpu", 4), ("ram", 2)])
+  holder = line.ask_for([("cpu", 1)])
+  _ = [line.ask_for([("ram", 2)]), line.ask_for([("cpu", 4)], 1)]
+  before = copy line
+  expect line.take_more(holder, bundles.of([("cpu", 1), ("ram", 1)])) fails :timed_out
+  expect line.take_more(holder, bundles.of([("ram", 1), ("cpu", 4)])) fails :too_large("cpu")
+  expect line.take_more(holder, bundles.of([("ram", 1), ("gpu", 1)])) fails :unknown_resource("gpu")
+  expect line.waiters == before.waiters and line.next_id == before.next_id
+  expect line.ledger.resources == before.ledger.resources
+    and line.ledger.grants == before.ledger.grants
+}
+
 test "a request that could never be granted is refused" {
   var line = line_with([("cpu", 2)])
   expect line.ask_for([("cpu", 3)]) fails :too_large("cpu")

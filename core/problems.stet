@@ -3,7 +3,7 @@ pub type Problem =
   | unknown_resource(Text)
   | duplicate_resource(Text)
   | negative_amount(Text)
-  | too_large(Text)  // It's more than the whole capacity, so no amount of waiting would help.
+  | too_large(Text)  // One grant would hold more than the whole capacity, so waiting wouldn't help.
   | not_held(Text)   // It's more than the grant holds.
   | timed_out        // The call's timeout or the task's deadline passed.
   | canceled         // The task was canceled while it waited.

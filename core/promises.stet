@@ -2,11 +2,13 @@
 
 part of line
 
-// Whatever was granted between the two ledgers left each of its resources within its capacity.
+// Whatever was granted or added to a grant between the two ledgers left each of its resources
+// within its capacity.
 pub spec fn grants_within_capacity(before: Ledger, after: Ledger) -> Bool {
   every id, holder in after.grants {
-    before.grants.has(id)
-      or every resource, _ in holder.bundle { after.held(resource) <= after.capacity(resource) }
+    every resource, amount in holder.bundle {
+      amount <= before.held_by(id, resource) or after.held(resource) <= after.capacity(resource)
+    }
   }
 }
 
