@@ -163,6 +163,28 @@ fn fail_if_canceled() fails Problem {
   fail if reason is :timed_out { Problem.timed_out } else { Problem.canceled }
 }
 
+// Adds all of `extra` to this grant, or fails and adds none. It never waits. Like an `acquire` with
+// 0s, it takes nothing that's saved for a waiter, and uses the allowances of those that it passes.
+pub fn Grant.take_more(self, extra: [(Text, Int)]) fails Problem uses Permits, tasks {
+  claim before Permits.take_more(used, wanted) {
+    used == @entry.key and used.was_checked() and wanted == extra and fail_if_canceled returned _
+  }
+
+  claim Permits.take_more.calls.size <= 1
+  claim Permits.take_more called or fail_if_canceled failed _
+  claim succeeds == Permits.take_more returned _
+
+  key = @entry.key.checked()
+  {
+    fail_if_canceled()
+    Permits.take_more(key, extra)
+  } catch problem {
+    // A loop of calls has to let others give back or grow the pool, or it would never end.
+    _ = tasks.sleep(0s)
+    fail problem
+  }
+}
+
 // Returns part of the bundle, and keeps the rest.
 pub fn Grant.give_back(self, part: [(Text, Int)]) fails Problem uses Permits {
   claim before Permits.give_back(used, given) {
@@ -214,7 +236,7 @@ pub unique port type Pool {
 
   // A method that's left out of one of these says in its own claims what it may change.
   claim every method except [ask] { adds_only(old @line, @line, none) }
-  claim every method except [give_back, leave] {
+  claim every method except [take_more, give_back, leave] {
     keeps_grants(old @line.ledger, @line.ledger, none)
   }
   claim every method except [add_resource, set_capacity] {
@@ -402,6 +424,28 @@ internal fn Pool.held_by(self, key: Key, resource: Str) -> Int {
     }
 
   @line.ledger.held_by(key.id, resource)
+}
+
+internal fn Pool.take_more(edit self, key: Key, extra: [(Text, Int)]) fails Problem {
+  claim succeeds
+    == (is_well_formed(extra) and every resource: Text {
+      total_of(extra, resource) == 0
+        or ((old @line).is_free(resource, total_of(extra, resource))
+          and (old self).held_by(key, resource) + total_of(extra, resource)
+            <= (old @line.ledger).capacity(resource))
+    })
+
+  claim if succeeds {
+    every resource: Text {
+      @held_by(key, resource) == (old self).held_by(key, resource) + total_of(extra, resource)
+    }
+  }
+
+  claim keeps_grants(old @line.ledger, @line.ledger, key.id)
+  claim @line.ledger.grants.get(key.id)?.name == (old @line.ledger).grants.get(key.id)?.name
+
+  if not @line.ledger.grants.has(key.id) { panic("a grant is in the pool until it's dropped") }
+  @line.take_more(key.id, bundles.of(extra))
 }
 
 internal fn Pool.give_back(edit self, key: Key, part: [(Text, Int)]) fails Problem uses tasks {

@@ -368,7 +368,7 @@ test "the pool remembers nothing of requests that have ended" {
 
 const wrong_pool = "a ticket or a grant was used under another pool"
 
-type Use = give_back | held | wait | blockers | allowance_left
+type Use = take_more | give_back | held | wait | blockers | allowance_left
 
 // The two pools use the same ids, so a call that got through would reach a stranger's request.
 test "a grant or a ticket can't be used under another pool" with Permits = Pool([("cpu", 1)]) {
@@ -381,6 +381,7 @@ test "a grant or a ticket can't be used under another pool" with Permits = Pool(
     waiter = ask(cpus("di", 1))
     expect holder.id() == grant.id() and waiter.id() == ticket.id()
     expect tasks.isolated(() => match use {
+      :take_more => grant.take_more([])
       :give_back => grant.give_back([("cpu", 1)])
       :held => { _ = grant.held("cpu") }
       :wait => { _ = ticket.wait(0s) }
