@@ -2,6 +2,7 @@
 
 import ./model {
   Amounts, Lenders, Model, Request, Step, Steps, busy_steps, crowded_steps, lopsided_steps, names,
+  totals, with_extras,
 }
 import ../core/blockers
 import ../core/bundles
@@ -18,7 +19,7 @@ fn take_step(edit line: Line, edit model: Model, step: Step, name: Str) {
         and problem == refusal
     } else {
       id = line.ask(name, bundle_of(amounts), allowance, lends)
-      model.requests.push(Request { id, name, amounts, allowance, lends })
+      model.requests.push(Request { id, name, amounts: totals(amounts), allowance, lends })
       expect model.settle() == if line.ledger.grants.has(id) { [id].list() } else { [] }
     }
     :try_now(amounts, allowance, lends) => if model.refusal_now(amounts) is some(refusal) {
@@ -26,8 +27,17 @@ fn take_step(edit line: Line, edit model: Model, step: Step, name: Str) {
         and problem == refusal
     } else {
       id = line.ask(name, bundle_of(amounts), allowance, lends, may_wait: false)
-      model.requests.push(Request { id, name, amounts, allowance, lends })
+      model.requests.push(Request { id, name, amounts: totals(amounts), allowance, lends })
       expect model.settle() == [id]
+    }
+    :take_more(pick, extra) => if model.pick_holder(pick) is some(at) {
+      id = model.requests[at].id
+      if model.take_more(at, extra) is some(refusal) {
+        expect line.take_more(id, bundle_of(extra)) fails problem and problem == refusal
+      } else {
+        line.take_more(id, bundle_of(extra))
+        expect model.settle() == []
+      }
     }
     :give_back(pick, part) => if not model.requests.is_empty() {
       edit request = model.requests[Int(pick) % model.requests.size]
@@ -67,7 +77,8 @@ fn compare(steps: [Step]) {
     for request in model.requests {
       found = blockers.of(line, request.id)
       if request.state == :granted {
-        expect line.ledger.grants[request.id].bundle == bundle_of(request.amounts)
+        held = [0, 1, 2].map(resource => (copy names[resource], request.amounts[resource]))
+        expect line.ledger.grants[request.id].bundle == bundles.of(held)
         expect found.is_empty()
       } else {
         expect found == model.blockers(request) and not found.is_empty()
@@ -93,4 +104,8 @@ test "the line agrees with the model when many want the same bundles" (seed: u32
 
 test "the line agrees with the model when waiters have much to lend" (seed: u32) {
   compare(lopsided_steps(seed, each(Lenders.all)))
+}
+
+test "the line agrees with the model when holders take more" (seed: u32, lenders: Lenders) {
+  compare(with_extras(seed, each(busy_steps(seed, lenders), lopsided_steps(seed, lenders))))
 }

@@ -11,11 +11,13 @@ type Allowance = Int where 0 <= it <= 5
 type Resource = Int where 0 <= it < 3
 type Capacity = Int where 0 <= it <= 6
 pub type Amounts = [Small; 3]
+pub type Totals = [Int; 3]  // A holder that takes more may come to more than any one step names.
 
 // A u8 picks one of the requests that haven't ended, and a Bool says whether a new one lends.
 pub type Step =
   | ask(Amounts, Allowance, Bool)
   | try_now(Amounts, Allowance, Bool)  // It asks with a timeout of 0s.
+  | take_more(u8, Amounts)
   | give_back(u8, Amounts)
   | leave(u8)
   | resize(Resource, Capacity)
@@ -27,7 +29,7 @@ pub type State = waiting | granted
 pub data Request {
   id: Int,
   name: Text,
-  amounts: Amounts,
+  amounts: Totals,
   allowance: Int,
   lends: Bool = false,
   state: State = :waiting,
@@ -35,6 +37,8 @@ pub data Request {
 }
 
 pub data Model { capacities: [Int; 3], requests: List<Request> = [] }
+
+pub fn totals(amounts: Amounts) -> Totals { [amounts[0], amounts[1], amounts[2]] }
 
 pub fn Model.free(self, resource: Int) -> Int {
   holders = @requests.filter(request => request.state == :granted)
@@ -96,7 +100,7 @@ pub fn Model.blockers(self, request: Request) -> List<Blocker> {
 // Says why a request that can't wait would be refused, or returns none if it would be granted.
 pub fn Model.refusal_now(self, amounts: Amounts) -> Problem? {
   if @refusal(amounts) is some(refusal) { return refusal }
-  latest = Request { id: Int.max_value(), name: "", amounts, allowance: 0 }
+  latest = Request { id: Int.max_value(), name: "", amounts: totals(amounts), allowance: 0 }
   if @blockers(latest).is_empty() { none } else { :timed_out }
 }
 
@@ -128,6 +132,29 @@ pub fn Model.settle(edit self) -> List<Int> {
 }
 
 // Returns why it was refused, or none if it wasn't.
+pub fn Model.take_more(edit self, holder: Int, extra: Amounts) -> Problem? {
+  held = @requests[holder].amounts
+  for at in 0..3 {
+    if extra[at] > 0 and held[at] + extra[at] > @capacities[at] { return :too_large(names[at]) }
+  }
+
+  latest = Request { id: Int.max_value(), name: "", amounts: totals(extra), allowance: 0 }
+  if not @blockers(latest).is_empty() { return :timed_out }
+  for other in 0..@requests.size {
+    if @would_pass(latest, @requests[other]) { @requests[other].passers.push(@requests[holder].id) }
+  }
+
+  for at in 0..3 { @requests[holder].amounts[at] += extra[at] }
+  none
+}
+
+// Returns the position of one of the requests that have been granted, if any has.
+pub fn Model.pick_holder(self, pick: u8) -> Int? {
+  holders = List.filled_by(@requests.size, at => at).filter(at => @requests[at].state == :granted)
+  if holders.is_empty() { none } else { holders[Int(pick) % holders.size] }
+}
+
+// Returns why it was refused, or none if it wasn't.
 pub fn Request.give_back(edit self, part: Amounts) -> Problem? {
   held = if @state == :granted { @amounts } else { [0, 0, 0] }
   if [0, 1, 2].find_where(at => part[at] > held[at]) is some(at) { return :not_held(names[at]) }
@@ -138,8 +165,8 @@ pub fn Request.give_back(edit self, part: Amounts) -> Problem? {
 // Returns the ids of the waiters that it turned away.
 pub fn Model.resize(edit self, resource: Int, capacity: Int) -> List<Int> {
   @capacities[resource] = capacity
-  refused =
-    @requests.filter(r => r.state == :waiting and @refusal(r.amounts) is not none).map(r => r.id)
+  waiting = @requests.filter(r => r.state == :waiting)
+  refused = waiting.filter(r => [0, 1, 2].any(at => r.amounts[at] > @capacities[at])).map(r => r.id)
   @requests.retain(r => not refused.has(r.id))
   refused
 }
@@ -215,4 +242,17 @@ pub fn lopsided_steps(seed: u32, lenders: Lenders) -> List<Step> {
   }
 
   steps
+}
+
+// Has a holder try to take more after about half of the steps.
+pub fn with_extras(seed: u32, steps: [Step]) -> List<Step> {
+  var rng = random.new(seed), mixed = List<Step>()
+  for step in steps {
+    mixed.push(step)
+    if rng.below(2) == 0 {
+      mixed.push(:take_more(u8(rng.below(256)), random_amounts(edit rng, 2)))
+    }
+  }
+
+  mixed
 }

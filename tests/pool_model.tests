@@ -4,9 +4,12 @@ import cores
 import permits { Grant, Permits, Pool, Problem, Ticket, Usage }
 import sim
 import tasks
-import ./model { Amounts, Lenders, Model, Request, Step, Steps, busy_steps, lopsided_steps, names }
+import ./model {
+  Amounts, Lenders, Model, Request, Step, Steps, busy_steps, lopsided_steps, names, totals,
+  with_extras,
+}
 
-// What the callers have in hand. A ticket is only collected when some of it is to be given back, so
+// What the callers have in hand. A ticket is only collected when its grant is to grow or shrink, so
 // bundles are granted and dropped in both forms.
 type Callers {
   tickets: List<Ticket> = [],
@@ -43,6 +46,15 @@ fn expect_woken(tickets: [Ticket], decided: [Int], change: fn() fails Problem) {
   )
 }
 
+// Collects the ticket if it's still in hand, and returns its grant's position.
+fn Callers.collect(edit self, id: Int) -> Int {
+  if @tickets.find_where(ticket => ticket.id() == id) is some(at) {
+    @grants.push(@tickets.remove(at).collect(0s))
+  }
+
+  @grants.find_where(grant => grant.id() == id) else panic("it keeps its ticket's id")
+}
+
 fn Callers.take_step(edit self, edit model: Model, step: Step, name: Str) {
   match step {
     :ask(amounts, allowance, lends) => {
@@ -53,7 +65,14 @@ fn Callers.take_step(edit self, edit model: Model, step: Step, name: Str) {
       }
 
       ticket = permits.ask(request)
-      model.requests.push(Request { id: ticket.id(), name, amounts, allowance, lends })
+      model.requests.push(Request {
+        id: ticket.id(),
+        name,
+        amounts: totals(amounts),
+        allowance,
+        lends,
+      })
+
       _ = model.settle()
       @tickets.push(ticket)
     }
@@ -65,19 +84,29 @@ fn Callers.take_step(edit self, edit model: Model, step: Step, name: Str) {
       }
 
       grant = permits.acquire(request, 0s)
-      model.requests.push(Request { id: grant.id(), name, amounts, allowance, lends })
+      model.requests.push(Request {
+        id: grant.id(),
+        name,
+        amounts: totals(amounts),
+        allowance,
+        lends,
+      })
+
       expect model.settle() == [grant.id()]
       @grants.push(grant)
+    }
+    :take_more(pick, extra) => if model.pick_holder(pick) is some(at) {
+      grant = @grants[@collect(model.requests[at].id)]
+      if model.take_more(at, extra) is some(refusal) {
+        expect grant.take_more(listed(extra)) fails problem and problem == refusal
+      } else {
+        grant.take_more(listed(extra))
+      }
     }
     :give_back(pick, part) => if not model.requests.is_empty() {
       edit request = model.requests[Int(pick) % model.requests.size]
       if request.state == :waiting { return }  // A ticket has no such call.
-      id = request.id
-      if @tickets.find_where(ticket => ticket.id() == id) is some(at) {
-        @grants.push(@tickets.remove(at).collect(0s))
-      }
-
-      grant = @grants.first_where(grant => grant.id() == id) else panic("it keeps its ticket's id")
+      grant = @grants[@collect(request.id)]
       if request.give_back(part) is some(refusal) {
         expect grant.give_back(listed(part)) fails problem and problem == refusal
       } else {
@@ -151,6 +180,10 @@ test "the pool agrees with the model over a long, busy run" (seed: u32) {
 
 test "the pool agrees with the model when waiters have much to lend" (seed: u32) {
   compare(lopsided_steps(seed, :half))
+}
+
+test "the pool agrees with the model when holders take more" (seed: u32) {
+  compare(with_extras(seed, lopsided_steps(seed, :half)))
 }
 
 // Asks again and again, without waiting, for some of each resource and for one that's never free.
