@@ -171,6 +171,57 @@ test "a stream of borrowers is served while a lender waits, and doesn't delay it
   )
 }
 
+test "holders on several cores that take more never overfill the pool, and return it all" {
+  taken = simulate(only: [], () => cores.map(bundles, ((cpu, ram)) => {
+    grant = permits.acquire(Request { name: "worker", bundle: [], allowance: 0 }, 0s)
+    extra: List<(Text, Int)> = [("cpu", cpu), ("ram", ram)]
+    for _ in 0..10 {
+      grant.take_more(extra) catch :timed_out {
+        expect grant.held("cpu") == 0 and grant.held("ram") == 0
+        _ = tasks.sleep(5ms)
+        continue
+      }
+
+      expect grant.held("cpu") == cpu and grant.held("ram") == ram
+      Meter.add(extra, 1)
+      _ = tasks.sleep(5ms)
+      Meter.add(extra, -1)
+      return true
+    }
+
+    false
+  }))
+
+  expect taken.has(true)
+  expect_sound(3)
+}
+
+test "tasks on several cores can take more for one grant, up to the capacity" {
+  grant = permits.acquire(Request { name: "shared", bundle: [("cpu", 1)], allowance: 0 }, 0s)
+  outcomes = simulate(only: [], () => cores.map([1, 1, 1, 1], cpu => {
+    grant.take_more([("cpu", cpu)]) catch :too_large(_) { return Outcome.refused }
+    Outcome.done
+  }))
+
+  expect outcomes.count(outcome => outcome == :done) == 2 and grant.held("cpu") == 3
+  grant.release()
+  expect_sound(3)
+}
+
+test "holders that take more share one allowance with new requests" {
+  allowance = each(0, 1, 3)
+  Permits.set_capacity("cpu", 9)
+  holder = permits.acquire(Request { name: "holder", bundle: [("cpu", 1)], allowance: 0 }, 0s)
+  _ticket = permits.ask(Request { name: "large", bundle: [("cpu", 9)], allowance })
+  outcomes = simulate(only: [], () => cores.map([true, false, true, false, true], is_new => {
+    if is_new { return work(1, 0, 0, 0s) }
+    holder.take_more([("cpu", 1)]) catch :timed_out { return Outcome.timed_out }
+    Outcome.done
+  }))
+
+  expect outcomes.count(outcome => outcome == :done) == allowance
+}
+
 test "a try that fits is granted, even while a larger one is being turned away" {
   small = Request { name: "small", bundle: [("cpu", 1)], allowance: 0 }
   _grant = permits.acquire(small, 0s)
@@ -194,6 +245,33 @@ test "an endless stream of small requests doesn't starve a large one" {
   )
   expect outcome == :done
   expect_sound(3)
+}
+
+test "holders that keep taking back what they gave don't starve a large request" {
+  outcome = simulate(
+    only: [],
+    () => tasks.cancel_when(
+      () => {
+        _ = tasks.sleep(20ms)
+        work(3, 2, 4, 10s)
+      },
+      () => tasks.each_index(3, n => {
+        _ = tasks.sleep(3ms * n)
+        keep_taking_one_cpu() catch problem { expect problem == :canceled }
+      }),
+    ),
+  )
+  expect outcome == :done
+  expect_sound(3)
+}
+
+fn keep_taking_one_cpu() {
+  grant = permits.acquire(Request { name: "small", bundle: [], allowance: 0 }, 0s)
+  loop {
+    grant.take_more([("cpu", 1)]) catch :timed_out {}
+    _ = tasks.sleep(10ms)
+    grant.give_back([("cpu", grant.held("cpu"))])
+  }
 }
 
 fn hold_one_cpu() {
