@@ -171,6 +171,42 @@ fn hand_over_beside_line(allowance: Size) -> Duration {
   }
 }
 
+// Each extra is a new resource, so a call that went through the grant would get slower and slower.
+fn take_many_resources() -> Duration {
+  files = List.filled_by(50_000, at => ("file {at}", 1))
+  with Permits = Pool(files) {
+    grant = permits.acquire(Request { name: "holder", bundle: [], allowance: 0 }, 0s)
+
+    start = Clock.monotonic()
+    for file in files { grant.take_more([file]) }
+    check(files.all(((name, _)) => grant.held(name) == 1), "the grant has every file")
+    grant.release()
+
+    time = Clock.monotonic() - start
+    check(files.all(((name, _)) => Permits.available(name) == 1), "every file is back")
+    time
+  }
+}
+
+// The first 100 extras pass the whole line, and the rest are refused.
+fn take_more_ahead_of_line() -> Duration {
+  with Permits = Pool([("gpu", 1), ("memory", 1000)]) {
+    grant = permits.acquire(one("gpu"), 0s)
+    job = Request { name: "job", bundle: [("gpu", 1), ("memory", 1)], allowance: 100 }
+    line = line_up(50_000, job)
+
+    start = Clock.monotonic()
+    for _ in 0..50_000 {
+      grant.take_more([("memory", 1)]) catch :timed_out {}
+    }
+
+    time = Clock.monotonic() - start
+    check(grant.held("memory") == 100, "the holder takes more as often as the line allows")
+    check(line.all(ticket => ticket.allowance_left() == 0), "each extra passed everyone")
+    time
+  }
+}
+
 fn is_quick(what: Str, time: Duration, limit: Duration) -> Bool {
   Console.print("{what}: {time}, of at most {limit}")
   time < limit
@@ -199,6 +235,9 @@ fn main() -> u8 {
     time = hand_over_beside_line(allowance)
     verdicts.push(is_quick("handovers beside a line with allowance {allowance}", time, 500ms))
   }
+
+  verdicts.push(is_quick("taking many resources one by one", take_many_resources(), 2s))
+  verdicts.push(is_quick("taking more ahead of a line", take_more_ahead_of_line(), 2s))
 
   if verdicts.has(false) { 1 } else { 0 }
 }

@@ -16,6 +16,8 @@ type Job =
   | release
   | give_back
   | refused_try
+  | take_more
+  | refused_extra
   | grant_waiters
   | hand_over
   | give_back_to_waiter
@@ -66,6 +68,20 @@ fn time_job(job: Job) -> Duration {
       timed(
         () => for _ in 0..count {
           _never = permits.acquire(request("cpu", 1), 0s) catch :timed_out { continue }
+        }
+      )
+    }
+    :take_more => {
+      grant = permits.acquire(request("cpu", 1), 0s)
+      _large = permits.ask(request("cpu", count, allowance: count))
+      timed(() => for _ in 1..count { grant.take_more([("cpu", 1)]) })
+    }
+    :refused_extra => {
+      grant = permits.acquire(request("cpu", 1), 0s)
+      _large = permits.ask(request("cpu", count, allowance: 0))
+      timed(
+        () => for _ in 0..count {
+          grant.take_more([("cpu", 1)]) catch :timed_out {}
         }
       )
     }
