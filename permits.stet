@@ -444,6 +444,21 @@ internal fn Pool.take_more(edit self, key: Key, extra: [(Text, Int)]) fails Prob
   claim keeps_grants(old @line.ledger, @line.ledger, key.id)
   claim @line.ledger.grants.get(key.id)?.name == (old @line.ledger).grants.get(key.id)?.name
 
+  // It uses one of the allowance of each waiter that the list competes with, and no other's.
+  claim if succeeds {
+    every _, waiter in old @line.waiters.by_id {
+      line.times_passed(@line.ledger, waiter)
+        == line.times_passed(old @line.ledger, waiter) + Int(any resource, _ in waiter.bundle {
+          total_of(extra, resource) > 0
+            and waiter.competes_for(
+              (old @line.ledger).resources,
+              resource,
+              total_of(extra, resource),
+            )
+        })
+    }
+  }
+
   if not @line.ledger.grants.has(key.id) { panic("a grant is in the pool until it's dropped") }
   @line.take_more(key.id, bundles.of(extra))
 }

@@ -106,7 +106,7 @@ pub fn Ledger.grant(edit self, id: Int, take holder: Holder) {
 
   @history =
     proof_only(@history + [PastGrant { id, place: id, bundle: holder.bundle, before: @resources }])
-  for resource, amount in holder.bundle { @resources[resource].held += amount }
+  hold(edit @resources, holder.bundle)
   @grants[id] = holder
 }
 
@@ -129,8 +129,8 @@ pub fn Ledger.take_more(edit self, id: Int, extra: Bundle, place: Int) {
   }
 
   @history = proof_only(@history + [PastGrant { id, place, bundle: extra, before: @resources }])
-  for resource, amount in extra { @resources[resource].held += amount }
   bundles.add(edit @grants[id].bundle, extra)
+  hold(edit @resources, extra)
 }
 
 // Returns part of a grant. The grant lasts until it's released, even if nothing is left of it.
@@ -177,6 +177,16 @@ pub fn Ledger.release(edit self, id: Int) {
 
   holder = @grants.swap_remove(id) else return
   free(edit @resources, holder.bundle)
+}
+
+fn hold(edit resources: Map<Text, Usage>, bundle: Bundle) {
+  proved require every resource, amount in bundle { amount <= free_in(resources, resource) }
+  claim every resource: Text {
+    held_in(resources, resource) == held_in(old resources, resource) + amount_of(bundle, resource)
+      and resources.get(resource)?.capacity == (old resources).get(resource)?.capacity
+  }
+
+  for resource, amount in bundle { resources[resource].held += amount }
 }
 
 fn free(edit resources: Map<Text, Usage>, bundle: Bundle) {

@@ -205,6 +205,17 @@ pub fn Line.take_more(edit self, id: Int, extra: Bundle) fails Problem {
     }
   }
 
+  // A waiter whose allowance has run out loses none of what it wants, unless it lends and is left
+  // its whole amount.
+  claim every _, waiter in old @waiters.by_id {
+    every resource, wanted in waiter.bundle {
+      if waiter.passes >= waiter.allowance
+          and @ledger.held(resource) != (old @ledger).held(resource) {
+        waiter.lends and @ledger.held(resource) + wanted <= @ledger.capacity(resource)
+      }
+    }
+  }
+
   for resource, amount in extra {
     usage = @ledger.resources.get(resource) else fail Problem.unknown_resource(resource)
     if amount > usage.capacity - @ledger.held_by(id, resource) { fail Problem.too_large(resource) }
@@ -214,6 +225,7 @@ pub fn Line.take_more(edit self, id: Int, extra: Bundle) fails Problem {
   if @waiters.must_wait(@ledger, place, extra) { fail Problem.timed_out }
   @waiters.count_pass(@ledger, place, extra)
   @ledger.take_more(id, extra, place)
+  proof passing_keeps_the_rules(old @ledger, old @waiters, @ledger, @waiters, place, extra)
 }
 
 // The most of a resource that a new request for it alone would be granted.
@@ -451,30 +463,5 @@ fn grant(edit ledger: Ledger, edit waiters: Waiters, take request: Waiter) {
   Waiter { id, name, bundle, .. } = take request
   waiters.count_pass(ledger, id, bundle)
   ledger.grant(id, Holder { name, bundle })
-  prove every resource: Text {
-    free_in(ledger.resources, resource) <= free_in((old ledger).resources, resource)
-  }
-
-  prove every other, waiter in waiters.by_id {
-    times_passed(ledger, waiter)
-      == times_passed(old ledger, waiter)
-        + Int(other < id and waiter.competes_with((old ledger).resources, (old request).bundle))
-  }
-
-  prove every other, waiter in waiters.by_id {
-    times_passed(old ledger, waiter) == times_passed(old ledger, (old waiters).by_id[other])
-  } by {
-    same_request_is_passed_as_often(old ledger, waiter, (old waiters).by_id[other])
-  }
-
-  prove every _, waiter in waiters.by_id { waiter.passes == times_passed(ledger, waiter) }
-  prove every other, earlier in (old waiters).by_id {
-    every resource: Text {
-      every amount: Int {
-        if earlier.holds_up(old ledger, resource, amount) {
-          waiters.by_id[other].holds_up(ledger, resource, amount)
-        }
-      }
-    }
-  }
+  proof passing_keeps_the_rules(old ledger, old waiters, ledger, waiters, id, (old request).bundle)
 }

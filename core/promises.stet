@@ -81,7 +81,9 @@ spec fn only_serves(before: Ledger, waiting: Waiters, after: Ledger, left: Waite
     and keeps_grants(before, after, none)
     and only_grants(before, after)
     and before.history.is_prefix_of(after.history)
-    and (every past in after.history { before.history.has(past) or waiting.by_id.has(past.id) })
+    and (every past in after.history {
+      before.history.has(past) or (waiting.by_id.has(past.id) and past.place == past.id)
+    })
     and (every id, _ in after.grants { before.grants.has(id) or waiting.by_id.has(id) })
     and (every _, waiter in waiting.by_id { is_served(after, left, waiter) })
     and every id, waiter in left.by_id {
@@ -94,6 +96,69 @@ pub spec fn times_passed(ledger: Ledger, waiter: Waiter) -> Int {
   ledger.history.count(
     past => past.place > waiter.id and waiter.competes_with(past.before, past.bundle)
   )
+}
+
+// Granting a bundle that isn't blocked, and counting its passes, leaves each waiter in good
+// standing and helps none of them.
+proof fn passing_keeps_the_rules(
+  before: Ledger,
+  waiting: Waiters,
+  after: Ledger,
+  left: Waiters,
+  place: Int,
+  bundle: Bundle,
+) {
+  require every _, waiter in waiting.by_id { is_in_good_standing(before, waiter) }
+  require not waiting.is_blocked(before, place, bundle)
+  require after.history.last() is some(past)
+    and past.place == place
+    and identical(past.bundle, bundle)
+    and identical(past.before, before.resources)
+    and identical(after.history, before.history + [past])
+  require every resource: Text {
+    after.capacity(resource) == before.capacity(resource)
+      and after.held(resource) == before.held(resource) + amount_of(bundle, resource)
+  }
+
+  require every id: Int { left.by_id.has(id) == waiting.by_id.has(id) }
+  require every id, waiter in waiting.by_id {
+    not after.grants.has(id)
+      and is_same_request(left.by_id[id], waiter)
+      and left.by_id[id].passes
+        == waiter.passes + Int(id < place and waiter.competes_with(before.resources, bundle))
+  }
+
+  claim every _, waiter in left.by_id { is_in_good_standing(after, waiter) }
+  claim every id, waiter in left.by_id {
+    if waiting.is_blocked(before, id, waiter.bundle) { left.is_blocked(after, id, waiter.bundle) }
+  }
+
+  prove every resource: Text {
+    free_in(after.resources, resource) <= free_in(before.resources, resource)
+  }
+
+  prove every other, waiter in left.by_id {
+    times_passed(after, waiter)
+      == times_passed(before, waiter)
+        + Int(other < place and waiter.competes_with(before.resources, bundle))
+  }
+
+  prove every other, waiter in left.by_id {
+    times_passed(before, waiter) == times_passed(before, waiting.by_id[other])
+  } by {
+    same_request_is_passed_as_often(before, waiter, waiting.by_id[other])
+  }
+
+  prove every _, waiter in left.by_id { waiter.passes == times_passed(after, waiter) }
+  prove every other, earlier in waiting.by_id {
+    every resource: Text {
+      every amount: Int {
+        if earlier.holds_up(before, resource, amount) {
+          left.by_id[other].holds_up(after, resource, amount)
+        }
+      }
+    }
+  }
 }
 
 proof fn same_request_is_passed_as_often(ledger: Ledger, a: Waiter, b: Waiter) {
