@@ -43,6 +43,7 @@ demo/main.stet is a whole program, which `stet run demo/main.stet` runs.
 | `ticket.blockers()` | Lists the requests that hold what this one lacks (`:holds`), and the earlier ones that it may not pass (`:goes_first`), with their names, ids and amounts |
 | `ticket.allowance_left()` | How many more competing requests may go ahead of this one, or none once it's granted or refused |
 | `ticket.id()`, `grant.id()` | The id by which a blocker refers to the request |
+| `grant.take_more(extra)` | Adds all of the list to the grant if the pool can grant it right now, and otherwise fails. It never waits |
 | `grant.give_back(part)`, `grant.release()` | Return part of the bundle, or all that's left |
 | `grant.held(resource)` | How much the grant still holds |
 | `Permits.set_capacity(resource, n)` | Grows or shrinks a resource. Grants are kept, and waiters that want more than `n` fail with `:too_large` |
@@ -55,6 +56,23 @@ Calls fail with a `permits.Problem`: `:timed_out`, `:canceled`, or one of `:too_
 - **Dropping a grant or a ticket releases it,** and so does a panic in the work that owns it. So keep it in a variable, since `_ = permits.acquire(…)` gives it straight back.
 - **Two requests compete if they want any of the same resource,** unless the earlier one lends. Only a competitor can block a request, though it may be waiting for something else itself. An allowance of 0 means that no later competitor goes first.
 - **Ask for all that you need in one bundle.** If you ask again while you hold a grant, you may be put behind a request that's waiting for that grant, until one of you times out.
+
+## Taking more
+A job that finds it needs more can add to the grant that it has:
+
+```stet
+grant = permits.acquire(Request { name: "report", bundle: [("memory", 2)], allowance: 5 }, 10s)
+grant.take_more([("connections", 1), ("memory", 2)]) catch :timed_out {
+  Console.print("making do with {grant.held("memory")} memory")
+}
+
+grant.release()  // This returns the extra too.
+```
+
+- **You get all of the list or none of it.** It's read as a bundle is, and may name resources that the grant never had. It's still one grant, with the same name and id.
+- **The extra is judged as a new request with `0s`,** however old the grant is. It uses one of the allowance of each waiter that it competes with, and fails with `:timed_out` if one of them has none left, or if it isn't all free. So what you give back may be saved for a waiter by the time that you want it again.
+- **It fails with `:too_large` if this grant alone would hold more of a listed resource than its capacity.** That, `:negative_amount` and `:unknown_resource` come before the pool's `:timed_out`.
+- **A task that's canceled or past its deadline can't take more,** and fails as it would when asking. Any refused call lets other tasks run before it fails.
 
 ## Lending
 Once a waiter's allowance has run out, all of each resource that it names stands idle, however little it wants. With `lends: true`, only the amounts that it wants are saved:
@@ -86,7 +104,7 @@ with Permits = Pool([("gpu", 1), ("memory", 1000)]) {
 - **A line doesn't slow a call that it has nothing to do with.** That's one that competes neither with the request nor with any waiter that it affects.
 
 These limits remain, and other callers wait while a call runs:
-- A grant takes time in proportion to the earlier waiters that want any of its resources, even lenders whose allowances it doesn't use.
+- A grant takes time in proportion to the earlier waiters that want any of its resources, even lenders whose allowances it doesn't use. So does taking more, for which every waiter is an earlier one.
 - A call that frees a resource, or a waiter that leaves once its allowance has run out, may look at one waiter for each different bundle that names the same resources, whether or not it lends. So serving a line takes time in the square of its length if no two want the same bundle. Rounding amounts to a few sizes avoids that.
 - A change of capacity and a list of blockers take time in proportion to the whole pool.
 - Asking what's available may look through the lenders that want that resource.
@@ -102,29 +120,32 @@ These limits remain, and other callers wait while a call runs:
 | Serving a line of 50,000 for 100 different bundles | 0.3 s |
 | Serving a line in which no two want the same bundle | 0.3 s for 5,000, and 50 s for 50,000 |
 | One grant that passes 50,000 waiters | 1 ms, or 2 ms if they lend |
+| Taking more, ahead of 50,000 waiters for the same resource | 1 ms |
 | A change of capacity, with 50,000 waiting | 1 ms, or 30 ms if it refuses them all |
 | Listing 50,000 blockers | 5 ms |
 
 ## What's proved
 These are proved of the pool, for any sequence of calls. A bundle here is the list that its caller wrote, with repeats added up. A request competes with a lender only if it would leave too little, as above.
-- A new grant never leaves more of any of its resources held than the capacity, and what counts as held is exactly the sum of the grants. Capacities are just what callers set them to.
+- A new grant or an extra never leaves more of any of its resources held than the capacity, and what counts as held is exactly the sum of the grants. Capacities are just what callers set them to.
 - The pool accepts a request that can wait, unless an amount is negative or a total is more than the capacity. It keeps the request's name, bundle, allowance and whether it lends, under an id that it has never used before.
 - A request with a timeout of 0s never stands in line. The pool grants it if its bundle is free and it competes with no waiter whose allowance has run out, and otherwise refuses it.
 - A waiter holds nothing. It stays in line until it gets its whole bundle, leaves, or is refused by a shrink below what it wants. That refusal names the resource that shrank, and stands until the ticket is dropped.
-- No waiter is passed by later, competing requests more often than its allowance. What's left of a waiter's allowance is exactly what those grants haven't used, and there's no answer once it has stopped waiting.
+- No waiter is passed by later, competing requests more often than its allowance, and an extra counts as a request that's later than every waiter. What's left of a waiter's allowance is exactly what those haven't used, and there's no answer once it has stopped waiting.
 - Once a lender's allowance has run out, a later request is granted a resource that it wants only if that leaves its whole amount free. A request that leaves enough for a lender neither waits for it nor uses its allowance.
 - What's available of a resource is exactly the most that a new request for it alone would be granted. Only an unknown resource has no answer.
 - Of the waiters that could be granted, the oldest goes first.
-- A grant changes only when its own holder gives some back or releases it. A change of capacity never alters one.
+- A grant changes only when its own holder takes more, gives some back or releases it. A change of capacity never alters one.
 - A request waits only if some of its bundle isn't free, or it competes with an earlier waiter whose allowance has run out. The first in line is always waiting for something that's held.
 - A waiter always has a blocker. Its blockers are exactly the holders of what it lacks and the earlier waiters that it may not pass, each once and oldest first, with their true names and amounts.
+- Taking more succeeds exactly when a request for the extra with 0s would, and the grant wouldn't then hold more of a listed resource than its capacity. It adds exactly that list to the same grant, under the same name, and takes nothing that's saved for a waiter.
 - Giving back takes exactly that much from the grant, and giving back more than it holds is refused. A call that the pool refuses changes nothing, and a request that has ended never comes back.
 - Each waiter that's granted or refused is sent a wake in the same call, and none is decided twice.
 
 These are proved of the calls that you make:
-- `ask`, `acquire` and `give_back` hand the pool the request or the list that you wrote. `wait`, `held`, `blockers` and `allowance_left` return what the pool answered.
+- `ask`, `acquire`, `take_more` and `give_back` hand the pool the request or the list that you wrote. `wait`, `held`, `blockers` and `allowance_left` return what the pool answered.
 - `acquire` and `collect` return a Grant only once the pool has said that it's granted.
 - `acquire`, `collect` and `wait` fail only if the pool refused the request, a wait ended without the grant, or the task was found to be canceled or late.
+- `take_more` asks the pool once, unless the task was found to be canceled or late, and succeeds exactly when the pool added the extra.
 - A ticket or a grant is used or dropped in a pool only after that pool has said that it issued it.
 
 No sum or lookup in the package can panic either, apart from overflowing a 64-bit count.
@@ -133,12 +154,13 @@ No sum or lookup in the package can panic either, apart from overflowing a 64-bi
 The proofs are about one call at a time. They say nothing about time, or that a wait ever ends.
 - That a wake reaches the tasks that are waiting, and that timeouts and cancels end a wait when they should, and no sooner.
 - That `release`, a drop, a timeout, a panic or a memory limit gives up the request. What the pool then does is proved.
+- That a loop of refused tries or extras lets other tasks run.
 - Which Problem a refused call fails with, apart from a shrink's.
 - That a blocker's amounts name each resource once.
 - That a large crowd stays quick, and that a line doesn't slow calls that it has nothing to do with. The scripts in test/ time both, with and without lenders.
 - That a pool tells its own tickets and grants from another's.
 
-Both the line and the public calls are compared with a slow model, where nobody, some or all lend, and simulations race callers on several cores.
+Both the line and the public calls are compared with a slow model, where nobody, some or all lend and holders take more, and simulations race callers on several cores.
 
 ## What's checked at run time
-Using or dropping a ticket or a grant under another pool than its own panics.
+Using or dropping a ticket or a grant under another pool than its own panics. Taking more also checks that the pool still has the grant, which only a bug in this package could make false.
