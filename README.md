@@ -126,20 +126,29 @@ These limits remain, and other callers wait while a call runs:
 
 ## What's proved
 These are proved of the pool, for any sequence of calls. A bundle here is the list that its caller wrote, with repeats added up. A request competes with a lender only if it would leave too little, as above.
-- A new grant or an extra never leaves more of any of its resources held than the capacity, and what counts as held is exactly the sum of the grants. Capacities are just what callers set them to.
-- The pool accepts a request that can wait, unless an amount is negative or a total is more than the capacity. It keeps the request's name, bundle, allowance and whether it lends, under an id that it has never used before.
-- A request with a timeout of 0s never stands in line. The pool grants it if its bundle is free and it competes with no waiter whose allowance has run out, and otherwise refuses it.
-- A waiter holds nothing. It stays in line until it gets its whole bundle, leaves, or is refused by a shrink below what it wants. That refusal names the resource that shrank, and stands until the ticket is dropped.
-- No waiter is passed by later, competing requests more often than its allowance, and an extra counts as a request that's later than every waiter. What's left of a waiter's allowance is exactly what those haven't used, and there's no answer once it has stopped waiting.
-- Once a lender's allowance has run out, a later request is granted a resource that it wants only if that leaves its whole amount free. A request that leaves enough for a lender neither waits for it nor uses its allowance.
-- What's available of a resource is exactly the most that a new request for it alone would be granted. Only an unknown resource has no answer.
-- Of the waiters that could be granted, the oldest goes first.
+
+Capacity and grants:
+- Nothing is granted, even as an extra, that would put more of a resource in use than its capacity.
+- What counts as held is exactly the sum of the grants, and capacities are just what callers set them to.
 - A grant changes only when its own holder takes more, gives some back or releases it. A change of capacity never alters one.
+- Taking more succeeds exactly when an `acquire` of the extra with 0s would, unless the grant would then hold more of a listed resource than its capacity. So it takes nothing that's saved for a waiter. It adds exactly that list to the same grant, under the same name.
+- Giving back takes exactly that much from the grant, and giving back more than it holds is refused.
+
+Asking:
+- The pool accepts any request that can wait, unless it has a negative amount, or wants an unknown resource or more than a capacity. It keeps the request as you wrote it, under an id that it has never used before.
+- An `acquire` with 0s never stands in line. It's granted if its bundle is free and it competes with no waiter whose allowance has run out, and is otherwise refused.
+- What's available of a resource is exactly the most that a new request for it alone would be granted. Only an unknown resource has no answer.
+- When the pool refuses a call, it changes nothing. A request that has ended never comes back.
+
+Waiting:
 - A request waits only if some of its bundle isn't free, or it competes with an earlier waiter whose allowance has run out. The first in line is always waiting for something that's held.
+- A waiter holds nothing. It stays in line until it gets its whole bundle, leaves, or is refused by a shrink below what it wants. That refusal stands until the ticket is dropped.
+- Of the waiters that could be granted, the oldest goes first.
+- Later, competing requests never pass a waiter more often than its allowance. An extra counts as later than every waiter.
+- What's left of a waiter's allowance is exactly what those requests haven't used. There's no answer once it has stopped waiting.
+- Once a lender's allowance has run out, a later request gets a resource that the lender wants only if the lender's whole amount stays free. A request that leaves enough for a lender neither waits for it nor uses its allowance.
 - A waiter always has a blocker. Its blockers are exactly the holders of what it lacks and the earlier waiters that it may not pass, each once and oldest first, with their true names and amounts.
-- Taking more succeeds exactly when a request for the extra with 0s would, and the grant wouldn't then hold more of a listed resource than its capacity. It adds exactly that list to the same grant, under the same name, and takes nothing that's saved for a waiter.
-- Giving back takes exactly that much from the grant, and giving back more than it holds is refused. A call that the pool refuses changes nothing, and a request that has ended never comes back.
-- Each waiter that's granted or refused is sent a wake in the same call, and none is decided twice.
+- A waiter is granted or refused at most once, and the call that does so sends it a wake.
 
 These are proved of the calls that you make:
 - `ask`, `acquire`, `take_more` and `give_back` hand the pool the request or the list that you wrote. `wait`, `held`, `blockers` and `allowance_left` return what the pool answered.
@@ -148,14 +157,16 @@ These are proved of the calls that you make:
 - `take_more` asks the pool once, unless the task was found to be canceled or late, and succeeds exactly when the pool added the extra.
 - A ticket or a grant is used or dropped in a pool only after that pool has said that it issued it.
 
-No sum or lookup in the package can panic either, apart from overflowing a 64-bit count.
+No amount, however large, can make a sum in the package overflow, and no lookup can panic apart from the run-time check below. The pool would only run out of ids after 2^63 requests.
 
 ## What's only tested
 The proofs are about one call at a time. They say nothing about time, or that a wait ever ends.
 - That a wake reaches the tasks that are waiting, and that timeouts and cancels end a wait when they should, and no sooner.
+- That a task is found to be canceled or late when it is, and only then.
 - That `release`, a drop, a timeout, a panic or a memory limit gives up the request. What the pool then does is proved.
+- That your call makes no other change to the pool than the one that you asked for. For example, the pool's refusal of an extra is proved to change nothing, but it's only tested that `take_more` then leaves your grant alone.
+- Which Problem a call fails with, even after a shrink.
 - That a loop of refused tries or extras lets other tasks run.
-- Which Problem a refused call fails with, apart from a shrink's.
 - That a blocker's amounts name each resource once.
 - That a large crowd stays quick, and that a line doesn't slow calls that it has nothing to do with. The scripts in test/ time both, with and without lenders.
 - That a pool tells its own tickets and grants from another's.
