@@ -66,3 +66,33 @@ Every claim was still proved with these three slips in place: `collect` reports 
 - Stopping work 300 times at a CPU or memory limit while it asked for, or took more of, thousands of resources. Nothing stayed held or saved.
 - The largest and smallest amounts in an extra, before and after a shrink to 0, and timeouts from -5 s to the largest Duration.
 - Taking more under another pool, grants left over from a `tasks.map` that failed, and loops of `collect(0s)` or of `take_more` in a canceled task.
+
+## Second review after taking more, 2027-01-07
+I looked where the review above didn't: shrinks of a long line, wide grants, grants that change owners, and other ways to use cores. I called the package from built programs, and changed no code, so that review's two bugs are still open. I found no wrong answer and nothing lost. Both bugs below are single calls that lock the pool for seconds, and take about four times as long when the input doubles.
+
+### Bugs
+1. **A shrink that refuses part of a line locks the pool for a time in the square of its length.**
+   - Input: make a pool with 1 gpu and 64 GiB of memory, counted in bytes, and have one request hold it all. 25,000 ask for 1 gpu and 1 GiB. Then 25,000 more ask for memory alone, each for a different amount (1 GiB plus its position). All have allowance 0, and none lends. Call `Permits.set_capacity("gpu", 0)`.
+   - Right answer: the first 25,000 are refused within about 30 ms. README.md says that a change of capacity takes time "in proportion to the whole pool", and gives 1 ms with 50,000 waiting, "or 30 ms if it refuses them all". The same call takes 13 ms if the first 25,000 have allowance 5.
+   - What it did: it refused the right waiters, but took 12.6 s. It took 0.1 s for 5,000 waiters, and 0.5 s for 10,000.
+   - One resource is enough if the waiters lend. With all 64 GiB held, 50,000 ask for random amounts up to 64 GiB with allowance 0, and memory shrinks to 32 GiB. That took 13.7 s if they lend, and 28 ms if they don't.
+2. **A grant of many resources that passes many lenders locks the pool for a time in the product of the two.** Unlike bug 2 above, no waiter wants more than two resources, and the large request never waits.
+   - Input: make a pool with 1 gpu, which is held, and "file 0" to "file 49999", with 2 of each. 50,000 lenders with allowance 5 each ask for the gpu and 1 of a different file. Then call `acquire` with `0s` for 1 of every file.
+   - Right answer: it's granted within tens of milliseconds. README.md says that a grant takes time "in proportion to the earlier waiters that want any of its resources, even lenders", and gives 2 ms for passing 50,000 lenders.
+   - What it did: that one call took 10.7 s, and 0.4 s with 10,000 files and lenders. With 1 of each file it took 5 s, against 11 ms if the waiters don't lend.
+
+### For the owner to decide
+README.md names the limit behind each of these, but not what it does to a caller.
+- **A crowd that follows README.md's ticket example overruns its timeouts by minutes.** 50,000 tasks wait for one held bundle with allowance 0. Each calls `wait(1s)`, then `blockers()` once, then `collect(9s)`. The last ended after 112 s, and not 10 s.
+- **Timeouts come late if the waiters want different amounts.** 50,000 tasks each wait 1 s for a different amount of held memory, with allowance 0. The last was told after 24 s, against 1.1 s if the amounts are equal. README.md's table gives only the 1.1 s.
+- **Just two bundles can make a line slow, so rounding amounts doesn't always help.** 25,000 requests for a gpu and 10 memory alternate with 25,000 for a cpu and 10 memory. There are 8 cpu and 1,000 memory, and the gpu is held until the cpu jobs are done. Serving them took 14 s if they lend with allowance 0, and 5 s if they have a large allowance and don't lend. The table gives 0.3 s for 100 different bundles.
+
+### Tried, with nothing found
+- Adding the package to a new project as README.md says, and running and releasing its four examples there.
+- Grants that isolated work put in a shared value before it panicked, or took out of one and added to before it panicked. Each went back once, when its last owner ended.
+- A failure and a panic inside a second pool's block, while the work held a grant of the first.
+- Stopping work 90 times at a CPU or memory limit while it called `blockers()` or `available` over and over. The pool stayed unlocked, and no ticket was left in line.
+- Waiting inside `cores.map`. No wake was lost.
+- Crowds of 50,000 inside one isolated call, in one each, and on 4 cores, which were served, dropped, timed out, or ended by a deadline or a panic. None added more than about half a second.
+- Asking and taking more after computing past a deadline, and asking inside `uncanceled` and `as_cleanup`.
+- Loops of `acquire` with timeouts from -1 s to 1 ms, while the holder slept or waited for `cores.compute`.
