@@ -132,6 +132,45 @@ test "a loop of tries lets the holder run" with Permits = Pool([("cpu", 1)]) {
   expect got_it
 }
 
+type Call = try_now | wait_a_second | take_ticket
+
+// Makes the call up to a hundred times in a row, and returns what it failed with until it
+// succeeded.
+fn refusals_of(call: Call, request: Request) -> List<Problem> {
+  var refusals = List<Problem>()
+  for _ in 0..100 {
+    match call {
+      :try_now => { _ = acquire(request, 0s) }
+      :wait_a_second => { _ = acquire(request, 1s) }
+      :take_ticket => { _ = ask(request) }
+    } catch problem {
+      refusals.push(problem)
+      continue
+    }
+
+    break
+  }
+
+  refusals
+}
+
+test "a loop of refused requests lets another task grow the pool"
+    with Permits = Pool([("cpu", 4)]) {
+  call = each(Call.all)
+  (resource, problem) = each(("cpu", Problem.too_large("cpu")), ("disk", :unknown_resource("disk")))
+  Permits.set_capacity("cpu", 2)
+  (refusals, _) = tasks.all(
+    () => refusals_of(call, Request { name: "ann", bundle: [(resource, 4)], allowance: 0 }),
+    () => {
+      _ = tasks.sleep(0s)  // The loop has to be under way first.
+      Permits.set_capacity("cpu", 8)
+      Permits.add_resource("disk", 4)
+    },
+  )
+
+  expect refusals.size < 100 and refusals.all(refusal => refusal == problem)
+}
+
 test "when a waiter times out, what was saved for it goes to the next"
     with Permits = Pool([("cpu", 2)]) {
   sim.set_max_delay(0ms)
