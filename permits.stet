@@ -79,9 +79,10 @@ pub fn acquire(request: Request, timeout: Duration) -> Grant fails Problem uses 
     fail_if_canceled failed _ or Permits.ask failed _ or Ticket.collect failed _
   }
 
+  claim if fails { let_others_run called or Ticket.collect failed _ }
+
   ticket = join(request, may_wait: timeout > 0s) catch :timed_out {
-    // A loop of tries has to let the holders run, or it would never end.
-    _ = tasks.sleep(0s)
+    let_others_run()
     fail Problem.timed_out
   }
 
@@ -97,6 +98,8 @@ pub fn ask(request: Request) -> Ticket fails Problem uses Permits, tasks {
   claim if succeeds {
     any Permits.ask(asked) returned key { asked == request and key == result.entry.key }
   }
+
+  claim if fails { let_others_run called }
 
   join(request, may_wait: true)
 }
@@ -163,6 +166,10 @@ fn fail_if_canceled() fails Problem {
   fail if reason is :timed_out { Problem.timed_out } else { Problem.canceled }
 }
 
+// A caller that's refused may ask again at once. Unless others get to give back or grow the pool in
+// between, its loop would never end.
+fn let_others_run() { _ = tasks.sleep(0s) }
+
 // Adds all of `extra` to this grant, or fails and adds none. It never waits. Like an `acquire` with
 // 0s, it takes nothing that's saved for a waiter, and uses the allowances of those that it passes.
 pub fn Grant.take_more(self, extra: [(Text, Int)]) fails Problem uses Permits, tasks {
@@ -173,14 +180,14 @@ pub fn Grant.take_more(self, extra: [(Text, Int)]) fails Problem uses Permits, t
   claim Permits.take_more.calls.size <= 1
   claim Permits.take_more called or fail_if_canceled failed _
   claim succeeds == Permits.take_more returned _
+  claim if fails { let_others_run called }
 
   key = @entry.key.checked()
   {
     fail_if_canceled()
     Permits.take_more(key, extra)
   } catch problem {
-    // A loop of calls has to let others give back or grow the pool, or it would never end.
-    _ = tasks.sleep(0s)
+    let_others_run()
     fail problem
   }
 }

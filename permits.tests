@@ -171,6 +171,53 @@ test "a loop of refused requests lets another task grow the pool"
   expect refusals.size < 100 and refusals.all(refusal => refusal == problem)
 }
 
+// Expects another task to have had ten turns by the time that `work` is done.
+fn expect_to_give_way(work: fn()) {
+  _ = tasks.all(
+    () => {
+      work()
+      expect Permits.usage("sign of life") is not none
+    },
+    () => {
+      for _ in 0..10 { _ = tasks.sleep(0s) }
+      Permits.add_resource("sign of life", 0)
+    },
+  )
+}
+
+fn keep_failing(call: Call, bundle: [(Text, Int)]) {
+  expect refusals_of(call, Request { name: "ann", bundle, allowance: 0 }).size == 100
+}
+
+test "a request that could never be granted lets other tasks run, whatever is wrong with it"
+    with Permits = Pool([("cpu", 4)]) {
+  call = each(Call.all)
+  most = Int.max_value()
+  bundle: List<(Text, Int)> =
+    each([("cpu", 5)], [("disk", 1)], [("cpu", -1)], [("cpu", most), ("cpu", most)])
+  expect_to_give_way(() => keep_failing(call, bundle))
+}
+
+test "a request from a task that's past its deadline lets other tasks run"
+    with Permits = Pool([("cpu", 4)]) {
+  call = each(Call.all)
+  expect_to_give_way(() => tasks.limit_waits(0s, () => keep_failing(call, [("cpu", 1)])))
+}
+
+test "a request from a task that's canceled lets other tasks run"
+    with Permits = Pool([("cpu", 4)]) {
+  call = each(Call.all)
+  expect_to_give_way(
+    () => tasks.cancel_when(
+      () => {
+        _ = tasks.sleep(1m)
+        keep_failing(call, [("cpu", 1)])
+      },
+      () => {},
+    )
+  )
+}
+
 test "when a waiter times out, what was saved for it goes to the next"
     with Permits = Pool([("cpu", 2)]) {
   sim.set_max_delay(0ms)
