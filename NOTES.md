@@ -19,6 +19,7 @@ None.
 13. If I take more, I get all of the extra or none of it, and a call that fails changes nothing.
 14. Taking more never puts more of a resource in use than its capacity.
 15. Whatever I took goes back exactly once, with the rest of my grant.
+16. If my request is refused as I make it, for whatever reason, other tasks get to run before I'm told. That goes for acquiring, asking for a ticket and taking more.
 
 ## Other rules
 - Grants that were made before a shrink may come to more than the new capacity. None of that resource is granted until enough has come back.
@@ -39,6 +40,6 @@ None.
 - What's available of a resource is the most that a new request for it alone would be granted right now, or 0. An unknown resource has no answer.
 - A task that's already canceled or past its deadline can't join the line or take more, even for a list that's free or empty.
 - A negative timeout counts as 0s.
-- An `acquire` with 0s that's turned away holds nobody up. It lets other tasks run before it fails, so a loop of them doesn't starve the holders. So does a call to take more, whatever it's refused for.
+- An `acquire` with 0s that's turned away holds nobody up.
 - If a grant is made just as the timeout ends, the caller gets either the grant or `:timed_out`. In the second case the bundle goes straight back.
 - Using or dropping a ticket or a grant under another `with Permits` than its own panics, and doesn't return it.

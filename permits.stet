@@ -81,12 +81,7 @@ pub fn acquire(request: Request, timeout: Duration) -> Grant fails Problem uses 
 
   claim if fails { let_others_run called or Ticket.collect failed _ }
 
-  ticket = join(request, may_wait: timeout > 0s) catch :timed_out {
-    let_others_run()
-    fail Problem.timed_out
-  }
-
-  ticket.collect(timeout)
+  join(request, may_wait: timeout > 0s).collect(timeout)
 }
 
 // Joins the line without waiting. Use this to learn who is in the way while you wait.
@@ -105,9 +100,14 @@ pub fn ask(request: Request) -> Ticket fails Problem uses Permits, tasks {
 }
 
 fn join(request: Request, may_wait: Bool) -> Ticket fails Problem {
-  // A task that can't use a grant mustn't spend other requests' allowances on one.
-  fail_if_canceled()
-  Ticket { entry: Entry { key: Permits.ask(request, may_wait) } }
+  {
+    // A task that can't use a grant mustn't spend other requests' allowances on one.
+    fail_if_canceled()
+    Ticket { entry: Entry { key: Permits.ask(request, may_wait) } }
+  } catch problem {
+    let_others_run()
+    fail problem
+  }
 }
 
 // Waits for at most `time`, and returns whether the bundle has been granted. The ticket keeps its
