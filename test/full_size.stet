@@ -4,6 +4,8 @@ import permits { Grant, Permits, Pool, Request, Ticket }
 import random
 import tasks
 
+const gib = 1 << 30
+
 fn one(resource: Str, allowance: Size = 0) -> Request {
   Request { name: "someone", bundle: [(resource, 1)], allowance }
 }
@@ -35,6 +37,39 @@ fn time_out_together() -> Duration {
     time = Clock.monotonic() - start
     holder.release()
     permits.acquire(one("gpu"), 0s).release()
+    time
+  }
+}
+
+fn asking_for(bundle: [(Text, Int)], lends: Bool = false) -> Request {
+  Request { name: "someone", bundle, allowance: 0, lends }
+}
+
+// Returns the numbers from 1 to `size`.
+fn shuffled(size: Size) -> List<Int> {
+  var numbers = List.filled_by(size, at => 1 + at), rng = random.new(1)
+  rng.shuffle(edit numbers)
+  numbers
+}
+
+fn time_out_with_different_amounts(lends: Bool) -> Duration {
+  with Permits = Pool([("memory", 64 * gib)]) {
+    _holder = permits.acquire(asking_for([("memory", 63 * gib)]), 0s)
+    amounts = shuffled(50_000).map(step => gib + 32 * gib * step / 50_000)
+
+    start = Clock.monotonic()
+    tasks.each_index(amounts.size, at => {
+      asked = Clock.monotonic()
+      _never = permits.acquire(asking_for([("memory", amounts[at])], lends), 1s) catch :timed_out {
+        check(Clock.monotonic() - asked >= 1s, "nobody times out early")
+        return
+      }
+
+      panic("too little memory is free")
+    })
+
+    time = Clock.monotonic() - start
+    check(Permits.available("memory") == gib, "what's free is available again")
     time
   }
 }
@@ -215,6 +250,11 @@ fn is_quick(what: Str, time: Duration, limit: Duration) -> Bool {
 fn main() -> u8 {
   var verdicts = List<Bool>()
   verdicts.push(is_quick("timeouts of 1s", time_out_together(), 2s))
+  for lends in [false, true] {
+    time = time_out_with_different_amounts(lends)
+    verdicts.push(is_quick("timeouts of 1s for different amounts, lending {lends}", time, 3s))
+  }
+
   for allowance in [0, 5, 1_000_000] {
     verdicts.push(is_quick("a batch with allowance {allowance}", serve_batch(allowance), 2s))
   }
