@@ -1,0 +1,115 @@
+// Times the end of a line in which no two want the same amount of memory, as one long line and as
+// many short ones. A timeout is a waiter's leaving, so it's on time if this is quick.
+
+import permits { Permits, Pool, Request, Ticket }
+import random
+
+const long_size = 10_000
+const short_size = 100
+
+// A call that looked through the whole line for each waiter would be some fifty times slower.
+const most_slowdown = 8
+
+// Why they wait.
+type Trouble =
+  | no_room
+  | no_room_for_half  // The rest fit, and are granted when those ahead of them have gone.
+  | left_for_lender   // They all fit, but would leave too little for an older waiter.
+  | no_gpu            // There's memory for each, but they want the gpu too.
+
+type Order = rising | falling | shuffled
+
+type Lenders = nobody | half | everyone
+
+type Ending = oldest_leave_first | newest_leave_first | leave_shuffled
+
+data Kind { trouble: Trouble, order: Order, lenders: Lenders, most_allowance: Size }
+
+fn asking_for(bundle: [(Text, Int)], lends: Bool = false) -> Request {
+  Request { name: "someone", bundle, allowance: 0, lends }
+}
+
+// The pool has `4 * size` memory free, and each member has its own step from 1 to `size`.
+fn Kind.members(self, size: Size, edit rng: random.Rng) -> List<Request> {
+  var steps = List.filled_by(size, at => 1 + at)
+  match @order {
+    :rising => {}
+    :falling => steps.reverse()
+    :shuffled => rng.shuffle(edit steps)
+  }
+
+  steps.map(step => {
+    bundle: List<(Text, Int)> = match @trouble {
+      :no_room => [("memory", 4 * size + step)]
+      :no_room_for_half => [("memory", (if step % 2 == 0 { 4 } else { 2 }) * size + step)]
+      :left_for_lender => [("memory", size + step)]
+      :no_gpu => [("memory", step), ("gpu", 1)]
+    }
+
+    lends = match @lenders {
+      :nobody => false
+      :half => rng.below(2) == 0
+      :everyone => true
+    }
+
+    Request { name: "someone", bundle, allowance: rng.below(@most_allowance + 1), lends }
+  })
+}
+
+fn time_ending(kind: Kind, size: Size, ending: Ending) -> Duration {
+  with Permits = Pool([("memory", 8 * size), ("gpu", 1)]) {
+    var rng = random.new(1)
+    _holder = permits.acquire(asking_for([("memory", 4 * size), ("gpu", 1)]), 0s)
+    reserved = if kind.trouble is :left_for_lender { 3 * size } else { 0 }
+    _lender = permits.ask(asking_for([("gpu", 1), ("memory", reserved)], lends: true))
+
+    // Tickets are taken from the end of this list.
+    var tickets: List<Ticket> = kind.members(size, edit rng).map(member => permits.ask(member))
+    match ending {
+      :oldest_leave_first => tickets.reverse()
+      :newest_leave_first => {}
+      :leave_shuffled => rng.shuffle(edit tickets)
+    }
+
+    start = Clock.monotonic()
+    while tickets.pop() is some(_leaver) {}
+    Clock.monotonic() - start
+  }
+}
+
+// Takes the best of several runs, since the machine may be busy with something else during one.
+fn best_time(kind: Kind, size: Size, ending: Ending) -> Duration {
+  var best = forever
+  for _ in 0..3 {
+    var total = 0s
+    for _ in 0..long_size / size { total += time_ending(kind, size, ending) }
+    best = min(best, total)
+  }
+
+  best
+}
+
+fn main() -> u8 {
+  var kinds = List<Kind>()
+  for trouble in Trouble.all {
+    for lenders in Lenders.all {
+      for order in Order.all {
+        kinds.push(Kind { trouble, order, lenders, most_allowance: 0 })
+      }
+
+      kinds.push(Kind { trouble, order: :shuffled, lenders, most_allowance: 5 })
+    }
+  }
+
+  var code: u8 = 0
+  for kind in kinds {
+    for ending in Ending.all {
+      short = best_time(kind, short_size, ending)
+      long = best_time(kind, long_size, ending)
+      Console.print("{kind}, {ending.name}: {short} in short lines, and {long} in one")
+      if long > short * most_slowdown { code = 1 }
+    }
+  }
+
+  code
+}
