@@ -74,6 +74,53 @@ fn time_out_with_different_amounts(lends: Bool) -> Duration {
   }
 }
 
+fn is_waiting(ticket: Ticket) -> Bool { ticket.allowance_left() is not none }
+
+fn is_refused(ticket: Ticket, resource: Str) -> Bool {
+  _ = ticket.wait(0s) catch :too_large(named) { return named == resource }
+  false
+}
+
+fn shrink_ahead_of_different_amounts() -> Duration {
+  with Permits = Pool([("gpu", 1), ("memory", 64 * gib)]) {
+    _holder = permits.acquire(asking_for([("gpu", 1), ("memory", 64 * gib)]), 0s)
+    first = line_up(25_000, asking_for([("gpu", 1), ("memory", gib)]))
+    rest = List.filled_by(25_000, at => permits.ask(asking_for([("memory", gib + at)])))
+
+    start = Clock.monotonic()
+    Permits.set_capacity("gpu", 0)
+
+    time = Clock.monotonic() - start
+    check(first.all(ticket => is_refused(ticket, "gpu")), "those who want the gpu are refused")
+    check(rest.all(is_waiting), "the rest are still waiting")
+    time
+  }
+}
+
+fn shrink_under_lenders() -> Duration {
+  with Permits = Pool([("memory", 50_000)]) {
+    _holder = permits.acquire(asking_for([("memory", 50_000)]), 0s)
+    amounts = shuffled(50_000)
+    line = amounts.map(amount => permits.ask(asking_for([("memory", amount)], lends: true)))
+
+    start = Clock.monotonic()
+    Permits.set_capacity("memory", 25_000)
+
+    time = Clock.monotonic() - start
+    for at, ticket in line {
+      is_right = if amounts[at] > 25_000 {
+        is_refused(ticket, "memory")
+      } else {
+        is_waiting(ticket)
+      }
+
+      check(is_right, "just those who want too much are refused")
+    }
+
+    time
+  }
+}
+
 fn serve_batch(allowance: Size) -> Duration {
   with Permits = Pool([("cpu", 8), ("memory", 100)]) {
     job = Request { name: "job", bundle: [("cpu", 1), ("memory", 2)], allowance }
@@ -255,6 +302,8 @@ fn main() -> u8 {
     verdicts.push(is_quick("timeouts of 1s for different amounts, lending {lends}", time, 3s))
   }
 
+  verdicts.push(is_quick("a shrink ahead of a line", shrink_ahead_of_different_amounts(), 1s))
+  verdicts.push(is_quick("a shrink under lenders", shrink_under_lenders(), 1s))
   for allowance in [0, 5, 1_000_000] {
     verdicts.push(is_quick("a batch with allowance {allowance}", serve_batch(allowance), 2s))
   }

@@ -134,3 +134,25 @@ test "the largest amounts can be lent"
   Permits.set_capacity("memory", wanted)
   expect described(asks("di", [("memory", wanted)])).has("bo goes first for {wanted} memory")
 }
+
+test "a shrink serves those behind the waiter that it refuses, as far as a lender allows"
+    with Permits = Pool([("gpu", 1), ("memory", 10)]) {
+  _ann = asks("ann", [("gpu", 1), ("memory", 4)]).collect(0s)
+  bo = asks("bo", [("memory", 9)])
+  cy = asks("cy", [("memory", 7)], 5)
+  di = lends("di", [("gpu", 1), ("memory", 2)])
+  ed = asks("ed", [("memory", 1)])
+  fay = asks("fay", [("memory", 2)])
+  gus = asks("gus", [("memory", 1)])
+  expect not (bo.wait(0s) or cy.wait(0s) or di.wait(0s))
+  expect not (ed.wait(0s) or fay.wait(0s) or gus.wait(0s))
+
+  Permits.set_capacity("memory", 8)
+  expect bo.wait(0s) fails :too_large("memory")
+  expect ed.wait(0s) and cy.allowance_left() == 4
+  expect described(fay) == ["di goes first for 2 memory"]
+  expect described(gus) == ["fay goes first for 2 memory"]
+
+  _ = take fay
+  expect gus.wait(0s) and cy.allowance_left() == 3 and Permits.usage("memory")?.held == 6
+}
