@@ -21,7 +21,12 @@ type Order = rising | falling | shuffled
 
 type Lenders = nobody | half | everyone
 
-type Ending = oldest_leave_first | newest_leave_first | leave_shuffled
+type Ending =
+  | oldest_leave_first
+  | newest_leave_first
+  | leave_shuffled
+  | larger_half_refused  // Memory shrinks.
+  | older_half_refused   // They want the disk too, which shrinks.
 
 data Kind { trouble: Trouble, order: Order, lenders: Lenders, most_allowance: Size }
 
@@ -57,22 +62,32 @@ fn Kind.members(self, size: Size, edit rng: random.Rng) -> List<Request> {
 }
 
 fn time_ending(kind: Kind, size: Size, ending: Ending) -> Duration {
-  with Permits = Pool([("memory", 8 * size), ("gpu", 1)]) {
+  with Permits = Pool([("memory", 8 * size), ("gpu", 1), ("disk", 1)]) {
     var rng = random.new(1)
-    _holder = permits.acquire(asking_for([("memory", 4 * size), ("gpu", 1)]), 0s)
+    _holder = permits.acquire(asking_for([("memory", 4 * size), ("gpu", 1), ("disk", 1)]), 0s)
     reserved = if kind.trouble is :left_for_lender { 3 * size } else { 0 }
     _lender = permits.ask(asking_for([("gpu", 1), ("memory", reserved)], lends: true))
 
-    // Tickets are taken from the end of this list.
-    var tickets: List<Ticket> = kind.members(size, edit rng).map(member => permits.ask(member))
-    match ending {
-      :oldest_leave_first => tickets.reverse()
-      :newest_leave_first => {}
-      :leave_shuffled => rng.shuffle(edit tickets)
+    var members = kind.members(size, edit rng)
+    middle_amount = members.map(member => member.bundle[0].1).sorted()[size / 2]
+    if ending is :older_half_refused {
+      for edit member in members[..size / 2] { member.bundle.push(("disk", 1)) }
     }
 
+    // Tickets are taken from the end of this list.
+    var tickets: List<Ticket> = members.map(member => permits.ask(member))
+    if ending is :oldest_leave_first { tickets.reverse() }
+    if ending is :leave_shuffled { rng.shuffle(edit tickets) }
+
     start = Clock.monotonic()
-    while tickets.pop() is some(_leaver) {}
+    match ending {
+      :larger_half_refused => Permits.set_capacity("memory", middle_amount)
+      :older_half_refused => Permits.set_capacity("disk", 0)
+      :oldest_leave_first | :newest_leave_first | :leave_shuffled => {
+        while tickets.pop() is some(_leaver) {}
+      }
+    }
+
     Clock.monotonic() - start
   }
 }
