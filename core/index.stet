@@ -44,14 +44,6 @@ pub fn Index.remove(edit self, key: read K, id: Int) {
   if ids.is_empty() { _ = @by_key.swap_remove(key) }
 }
 
-pub fn Index.is_empty(self) -> Bool {
-  claim every key: K {
-    every id: Int { not (result and @has(key, id)) }
-  }
-
-  @by_key.is_empty()
-}
-
 pub fn Index.oldest(self, key: read K) -> Int? {
   claim if result is some(id) { @has(key, id) }
   claim every other: Int {

@@ -4,10 +4,10 @@
 // Those who want the same bundle are a crowd, and its oldest member is its front. Whatever blocks
 // the front blocks the rest too, so a search for someone to grant only looks at fronts.
 
+import ./amounts { Amounts }
 import ./bundles { Bundle, Count, Listing, listing }
 import ./index { Index }
 import ./ledger { Ledger, Usage, free_in }
-import ./ranges
 
 // Ids go up in order of arrival. `passes` counts the later, competing requests that have been
 // granted while this one waited.
@@ -24,11 +24,9 @@ pub type Waiters {
   pub readonly by_id: Map<Int, Waiter> = Map(),
   wanting: Index<Text> = Index.new(),    // Each waiter, under each of its resources.
   saving: Index<Text> = Index.new(),     // The same for those who can't be passed and don't lend.
+  reserving: Amounts = Amounts(),        // The same for those who can't be passed and do lend.
   fronts: Index<Text> = Index.new(),     // The same for just the front of each crowd.
   crowds: Index<Listing> = Index.new(),  // Each waiter, under its whole bundle.
-
-  // Each lender that can't be passed, under each of its resources and the ranges around its amount.
-  reserving: Index<(Text, Int)> = Index.new(),
 }
   claim every id, waiter in @by_id { waiter.id == id }
   claim every resource: Text {
@@ -49,9 +47,9 @@ pub type Waiters {
           and @crowds.oldest(listing(waiter.bundle)) == id)
     }
   }
-  claim every key: (Text, Int) {
+  claim every resource: Text {
     every id: Int {
-      @reserving.has(key, id) == (@by_id.get(id) is some(waiter) and waiter.reserves(key))
+      @reserving.get(resource, id) == @by_id.get(id)?.reserved(resource)
     }
   }
   claim every crowd: Listing {
@@ -65,16 +63,8 @@ spec fn Waiter.saves(self, resource: Str) -> Bool {
 }
 
 // How much of the resource has to be left free for it, if it lends.
-spec fn Waiter.reserved(self, resource: Str) -> Int {
-  if @passes >= @allowance and @lends { bundles.amount_of(@bundle, resource) } else { 0 }
-}
-
-spec fn Waiter.reserves(self, key: (Text, Int)) -> Bool {
-  @passes >= @allowance and @lends and has_range(@bundle, key)
-}
-
-spec fn has_range(bundle: Bundle, key: (Text, Int)) -> Bool {
-  bundle.get(key.0) is some(amount) and ranges.contains(key.1, amount)
+spec fn Waiter.reserved(self, resource: Str) -> Int? {
+  if @passes >= @allowance and @lends { @bundle.get(resource) } else { none }
 }
 
 // Whether a later request for this much of the resource competes with the waiter for it.
@@ -189,11 +179,7 @@ pub fn Waiters.anyone_wants(self, resource: Text) -> Bool {
 pub fn Waiters.must_wait(self, ledger: Ledger, id: Int, bundle: Bundle) -> Bool {
   claim result == @is_blocked(ledger, id, bundle)
 
-  not ledger.fits(bundle) or bundle.any((resource, amount) => {
-    @is_saved_before(resource, id)
-      or (not @reserving.is_empty()
-        and @reserves_more_than(resource, ledger.free(resource) - amount, id))
-  })
+  bundle.any((resource, amount) => amount > @available(ledger, resource, id))
 }
 
 // Whether all of the resource is saved for an earlier waiter, which is one that doesn't lend.
@@ -201,28 +187,6 @@ pub fn Waiters.is_saved_before(self, resource: Text, id: Int) -> Bool {
   claim result == any _, earlier in @by_id { earlier.id < id and earlier.saves(resource) }
 
   @saving.oldest(resource) is some(saver) and saver < id
-}
-
-// Whether an earlier lender that can't be passed wants more of the resource than is `left`.
-fn Waiters.reserves_more_than(self, resource: Str, left: Count, id: Int) -> Bool {
-  claim result == any _, earlier in @by_id { earlier.id < id and earlier.reserved(resource) > left }
-
-  prove every _, lender in @by_id {
-    if lender.passes >= lender.allowance and lender.lends and lender.bundle.has(resource) {
-      @reserving.has((resource, ranges.whole), lender.id)
-    }
-  }
-
-  // Usually there's no such lender for any amount, which takes just one lookup.
-  @is_reserved_before(resource, ranges.whole, id)
-    and ranges.above(left).any(range => @is_reserved_before(resource, range, id))
-}
-
-fn Waiters.is_reserved_before(self, resource: Str, range: Int, id: Int) -> Bool {
-  claim result
-    == any _, earlier in @by_id { earlier.id < id and earlier.reserves((resource, range)) }
-
-  @reserving.oldest((copy resource, range)) is some(lender) and lender < id
 }
 
 // The most of the resource that a request with this id could have without waiting.
@@ -235,36 +199,7 @@ pub fn Waiters.available(self, ledger: Ledger, resource: Text, id: Int) -> Count
   }
 
   if @is_saved_before(resource, id) { return 0 }
-  max(ledger.free(resource) - @most_reserved_before(resource, id), 0)
-}
-
-// The most of the resource that any one earlier lender wants, of those that can't be passed.
-fn Waiters.most_reserved_before(self, resource: Str, id: Int) -> Count {
-  claim every _, earlier in @by_id {
-    if earlier.id < id { earlier.reserved(resource) <= result }
-  }
-
-  claim result == 0
-    or any _, earlier in @by_id { earlier.id < id and earlier.reserved(resource) == result }
-
-  lenders = @reserving.before((resource, ranges.whole), id)
-  prove every i, earlier in @by_id {
-    lenders.has(i) == (i < id and earlier.reserved(resource) > 0)
-  }
-
-  var most: Count = 0
-  for at, lender in lenders {
-    invariant every i, earlier in @by_id {
-      if lenders[..at].has(i) { earlier.reserved(resource) <= most }
-    }
-
-    invariant most == 0
-      or any _, earlier in @by_id { earlier.id < id and earlier.reserved(resource) == most }
-
-    most = max(most, @by_id[lender].bundle[resource])
-  }
-
-  most
+  max(ledger.free(resource) - @reserving.most_before(resource, id), 0)
 }
 
 // Returns the resource's next front whose bundle fits, from `start` on. The caller knows that all
@@ -350,9 +285,9 @@ pub fn Waiters.count_pass(edit self, ledger: Ledger, granted: Int, bundle: Bundl
       }
     }
 
-    invariant every key: (Text, Int) {
+    invariant every resource: Text {
       every i: Int {
-        @reserving.has(key, i) == (@by_id.get(i) is some(waiter) and waiter.reserves(key))
+        @reserving.get(resource, i) == @by_id.get(i)?.reserved(resource)
       }
     }
 
@@ -390,81 +325,72 @@ fn Waiters.wanting_any_before(self, end: Int, bundle: Bundle) -> List<Int> {
 }
 
 // Files a waiter whose allowance has run out.
-fn start_saving(edit saving: Index<Text>, edit reserving: Index<(Text, Int)>, waiter: Waiter) {
+fn start_saving(edit saving: Index<Text>, edit reserving: Amounts, waiter: Waiter) {
   if waiter.lends {
-    file_by_range(edit reserving, waiter.bundle, waiter.id)
+    file_amounts(edit reserving, waiter.bundle, waiter.id)
   } else {
     file(edit saving, waiter.bundle, waiter.id)
   }
 }
 
-fn stop_saving(edit saving: Index<Text>, edit reserving: Index<(Text, Int)>, waiter: Waiter) {
+fn stop_saving(edit saving: Index<Text>, edit reserving: Amounts, waiter: Waiter) {
   if waiter.lends {
-    unfile_by_range(edit reserving, waiter.bundle, waiter.id)
+    unfile_amounts(edit reserving, waiter.bundle, waiter.id)
   } else {
     unfile(edit saving, waiter.bundle, waiter.id)
   }
 }
 
-fn file_by_range(edit index: Index<(Text, Int)>, bundle: Bundle, id: Int) {
-  claim every key: (Text, Int) {
+fn file_amounts(edit amounts: Amounts, bundle: Bundle, id: Int) {
+  claim every resource: Text {
     every i: Int {
-      index.has(key, i) == ((old index).has(key, i) or (i == id and has_range(bundle, key)))
+      amounts.get(resource, i)
+        == if i == id and bundle.has(resource) {
+          bundle.get(resource)
+        } else {
+          (old amounts).get(resource, i)
+        }
     }
   }
 
-  keys = ranges_of(bundle)
-  for at, key in keys {
-    invariant every k: (Text, Int) {
-      every i: Int {
-        index.has(k, i) == ((old index).has(k, i) or (i == id and keys[..at].has(k)))
-      }
-    }
-
-    index.add(key, id)
-  }
-}
-
-fn unfile_by_range(edit index: Index<(Text, Int)>, bundle: Bundle, id: Int) {
-  claim every key: (Text, Int) {
-    every i: Int {
-      index.has(key, i) == ((old index).has(key, i) and not (i == id and has_range(bundle, key)))
-    }
-  }
-
-  keys = ranges_of(bundle)
-  for at, key in keys {
-    invariant every k: (Text, Int) {
-      every i: Int {
-        index.has(k, i) == ((old index).has(k, i) and not (i == id and keys[..at].has(k)))
-      }
-    }
-
-    index.remove(key, id)
-  }
-}
-
-fn ranges_of(bundle: Bundle) -> List<(Text, Int)> {
-  claim every key: (Text, Int) { result.has(key) == has_range(bundle, key) }
-
-  var keys = List<(Text, Int)>()
   for resource, amount in bundle {
-    invariant every key: (Text, Int) {
-      keys.has(key) == (has_range(bundle, key) and not _rest.has(key.0))
+    invariant every r: Text {
+      every i: Int {
+        amounts.get(r, i)
+          == if i == id and bundle.has(r) and not _rest.has(r) {
+            bundle.get(r)
+          } else {
+            (old amounts).get(r, i)
+          }
+      }
     }
 
-    starts = ranges.around(amount)
-    spec before = keys
-    for at, start in starts {
-      invariant every key: (Text, Int) {
-        keys.has(key) == (before.has(key) or (key.0 == resource and starts[..at].has(key.1)))
-      }
+    amounts.put(resource, id, amount)
+  }
+}
 
-      keys.push((resource, start))
+fn unfile_amounts(edit amounts: Amounts, bundle: Bundle, id: Int) {
+  claim every resource: Text {
+    every i: Int {
+      amounts.get(resource, i)
+        == if i == id and bundle.has(resource) { none } else { (old amounts).get(resource, i) }
     }
   }
 
-  keys
+  for resource, _ in bundle {
+    invariant every r: Text {
+      every i: Int {
+        amounts.get(r, i)
+          == if i == id and bundle.has(r) and not _rest.has(r) {
+            none
+          } else {
+            (old amounts).get(r, i)
+          }
+      }
+    }
+
+    amounts.remove(resource, id)
+  }
 }
 
 fn file(edit index: Index<Text>, bundle: Bundle, id: Int) {
