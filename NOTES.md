@@ -12,7 +12,7 @@ None.
 6. Nothing is lost or returned twice, even if I time out, am canceled or panic. The one exception is a ticket or a grant that's used or dropped under another pool, which panics and doesn't return it.
 7. If I'm waiting, I can learn who is blocking me, and it's always somebody.
 8. A crowd that waits for one bundle costs each of its members about the same, however large it is. That goes for being served, timing out and leaving, in any order, with any allowances, and whichever of them lend. A line can reach 50,000.
-9. A line that has nothing to do with my request doesn't slow me down. That's one that competes neither with my request nor with any waiter that it affects. Freeing a resource, or no longer saving it, affects those who want it, whether or not they lend. Only a change of capacity and a list of blockers may look through the whole pool. A grant may look through the waiters that it goes ahead of, even lenders that it doesn't compete with, and asking what's available may look through those that want the resource.
+9. A line that has nothing to do with my request doesn't slow me down. That's one that competes neither with my request nor with any waiter that it affects. Freeing a resource, or no longer saving it, affects those who want it, whether or not they lend. Only a change of capacity and a list of blockers may look through the whole pool. A grant may look through the waiters that it goes ahead of, even lenders that it doesn't compete with.
 10. If I lend and my allowance has run out, no later request is granted a resource that I want unless it leaves my whole amount of it free.
 11. If I lend, a request that leaves enough for me neither waits for me nor uses my allowance.
 12. If nobody lends, the rules for lenders change no answer.
@@ -20,6 +20,8 @@ None.
 14. Taking more never puts more of a resource in use than its capacity.
 15. Whatever I took goes back exactly once, with the rest of my grant.
 16. If my request is refused as I make it, for whatever reason, other tasks get to run before I'm told. That goes for acquiring, asking for a ticket and taking more.
+17. A line of 50,000 for one resource alone gets its timeouts on time, whatever amounts they want, and whether or not they lend.
+18. Refusing waiters in a shrink never costs the square of the line's length.
 
 ## Other rules
 - Grants that were made before a shrink may come to more than the new capacity. None of that resource is granted until enough has come back.

@@ -60,16 +60,3 @@ pub fn Index.before(self, key: read K, end: Int) -> List<Int> {
   ids = @by_key.get(key) else return []
   ids.iter().less_than(end).map((id, _) => id)
 }
-
-// Returns the oldest id from `start` on that passes the test, and looks no further.
-pub fn Index.find(self, key: read K, start: Int, is_wanted: pure fn(Int) -> Bool) -> Int? {
-  claim if result is some(id) { @has(key, id) and id >= start and is_wanted(id) }
-  claim every other: Int {
-    if @has(key, other) and other >= start and is_wanted(other) {
-      result is some(id) and id <= other
-    }
-  }
-
-  ids = try @by_key.get(key)
-  ids.iter().at_least(start).first_where(entry => is_wanted(entry.key))?.key
-}

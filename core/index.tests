@@ -12,8 +12,6 @@ test "a key's ids are read from the oldest on, however they were added" {
   index = example()
   expect index.oldest(cpu) == 2 and index.oldest(ram) == 1
   expect index.before(cpu, 9) == [2, 4, 7] and index.before(cpu, 2) == []
-  expect index.find(cpu, 0, id => id % 2 == 1) == 7
-  expect index.find(cpu, 4, _ => true) == 4 and index.find(cpu, 10, _ => true) is none
 }
 
 test "removing an id leaves the others, and a key goes with its last id" {
@@ -25,5 +23,4 @@ test "removing an id leaves the others, and a key goes with its last id" {
   index.remove(ram, 1)
   expect index.by_key.keys() == [cpu]
   expect index.oldest(ram) is none and index.before(ram, 99) == []
-  expect index.find(ram, 0, _ => true) is none
 }

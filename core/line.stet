@@ -165,12 +165,17 @@ pub fn Line.ask(
   }
 
   id = @next_id
-  must_wait = @waiters.must_wait(@ledger, id, bundle)
-  if must_wait and not may_wait { fail Problem.timed_out }
+  obstacle = @waiters.obstacle(@ledger, id, bundle)
+  if obstacle is not none and not may_wait { fail Problem.timed_out }
 
   @next_id += 1
   request = Waiter { id, name, bundle, allowance, lends }
-  if must_wait { @waiters.add(request) } else { grant(edit @ledger, edit @waiters, request) }
+  if obstacle is some(resource) {
+    @waiters.add(request, resource)
+  } else {
+    grant(edit @ledger, edit @waiters, request)
+  }
+
   id
 }
 
@@ -222,7 +227,7 @@ pub fn Line.take_more(edit self, id: Int, extra: Bundle) fails Problem {
   }
 
   place = @next_id
-  if @waiters.must_wait(@ledger, place, extra) { fail Problem.timed_out }
+  if @waiters.obstacle(@ledger, place, extra) is not none { fail Problem.timed_out }
   @waiters.count_pass(@ledger, place, extra)
   @ledger.take_more(id, extra, place)
   proof passing_keeps_the_rules(old @ledger, old @waiters, @ledger, @waiters, place, extra)
@@ -374,17 +379,12 @@ fn serve(edit ledger: Ledger, edit waiters: Waiters, take agenda: Agenda) -> Lis
           and (later.bundle.has(resource) or any r, _ in later.bundle { agenda.covers(r, other) }))
     }
 
-    if waiters.is_saved_before(resource, start) { continue }
-
-    // This only skips those that lack room, since they'll lack it for the rest of the call. If it
-    // skipped all who are blocked, each grant could send it over the same waiters again.
     id = waiters.next_that_fits(ledger, resource, start) else continue
-    if id > start {
-      agenda.add(resource, id)  // An earlier waiter for some other resource may have to go first.
-    } else if waiters.must_wait(ledger, id, waiters.by_id[id].bundle) {
-      agenda.add(resource, id + 1)
-    } else {
-      agenda.add(resource, id)  // There may be room for the next too.
+
+    // An earlier waiter for some other resource may have to go first. Once it's this one's turn,
+    // there may be room for the next too.
+    agenda.add(resource, id)
+    if id == start and not waiters.watch_again(ledger, id) {
       prove misses_nobody(agenda, ledger, waiters)
       waiter = withdraw(edit waiters, edit agenda, id)
       prove every other, earlier in waiters.by_id {

@@ -3,6 +3,9 @@
 //
 // Those who want the same bundle are a crowd, and its oldest member is its front. Whatever blocks
 // the front blocks the rest too, so a search for someone to grant only looks at fronts.
+//
+// Each front watches one resource that blocks it, since it can't be granted until that one stops.
+// So a search only meets the fronts that watch its resource, and of those just the ones that fit.
 
 import ./amounts { Amounts }
 import ./bundles { Bundle, Count, Listing, listing }
@@ -25,8 +28,9 @@ pub type Waiters {
   wanting: Index<Text> = Index.new(),    // Each waiter, under each of its resources.
   saving: Index<Text> = Index.new(),     // The same for those who can't be passed and don't lend.
   reserving: Amounts = Amounts(),        // The same for those who can't be passed and do lend.
-  fronts: Index<Text> = Index.new(),     // The same for just the front of each crowd.
   crowds: Index<Listing> = Index.new(),  // Each waiter, under its whole bundle.
+  watched: Map<Int, Text> = Map(),       // The resource that each front watches.
+  fronts: Amounts = Amounts(),           // Each front, under that resource.
 }
   claim every id, waiter in @by_id { waiter.id == id }
   claim every resource: Text {
@@ -39,12 +43,17 @@ pub type Waiters {
       @saving.has(resource, id) == (@by_id.get(id) is some(waiter) and waiter.saves(resource))
     }
   }
+  claim every id: Int {
+    @watched.has(id)
+      == (@by_id.get(id) is some(waiter) and @crowds.oldest(listing(waiter.bundle)) == id)
+  }
+  claim every id, resource in @watched {
+    @by_id.get(id) is some(front) and front.bundle.has(resource)
+  }
   claim every resource: Text {
     every id: Int {
-      @fronts.has(resource, id)
-        == (@by_id.get(id) is some(waiter)
-          and waiter.bundle.has(resource)
-          and @crowds.oldest(listing(waiter.bundle)) == id)
+      @fronts.get(resource, id)
+        == if @watched.get(id) == resource { @by_id.get(id)?.bundle.get(resource) } else { none }
     }
   }
   claim every resource: Text {
@@ -96,10 +105,18 @@ pub spec fn is_same_request(a: Waiter, b: Waiter) -> Bool {
 
 // Some of the bundle isn't free, or is being saved for a waiter that's earlier than `id`.
 pub spec fn Waiters.is_blocked(self, ledger: Ledger, id: Int, bundle: Bundle) -> Bool {
-  any resource, amount in bundle {
-    ledger.held(resource) + amount > ledger.capacity(resource) or any _, earlier in @by_id {
-      earlier.id < id and earlier.holds_up(ledger, resource, amount)
-    }
+  any resource, amount in bundle { @is_blocked_by(ledger, id, resource, amount) }
+}
+
+pub spec fn Waiters.is_blocked_by(
+  self,
+  ledger: Ledger,
+  id: Int,
+  resource: Str,
+  amount: Int,
+) -> Bool {
+  ledger.held(resource) + amount > ledger.capacity(resource) or any _, earlier in @by_id {
+    earlier.id < id and earlier.holds_up(ledger, resource, amount)
   }
 }
 
@@ -125,7 +142,8 @@ pub fn Waiters.new() -> Waiters {
   Waiters {}
 }
 
-pub fn Waiters.add(edit self, take waiter: Waiter) {
+// `obstacle` is a resource that blocks the waiter.
+pub fn Waiters.add(edit self, take waiter: Waiter, obstacle: Str) {
   proved require every id, _ in @by_id { id < waiter.id }
   claim every id: Int {
     identical(
@@ -136,7 +154,10 @@ pub fn Waiters.add(edit self, take waiter: Waiter) {
 
   id = waiter.id
   crowd = listing(waiter.bundle)
-  if @crowds.oldest(crowd) is none { file(edit @fronts, waiter.bundle, id) }
+  if @crowds.oldest(crowd) is none {
+    watch(edit @watched, edit @fronts, waiter.bundle, id, obstacle)
+  }
+
   @crowds.add(crowd, id)
   file(edit @wanting, waiter.bundle, id)
   if not waiter.can_be_passed() { start_saving(edit @saving, edit @reserving, waiter) }
@@ -153,15 +174,14 @@ pub fn Waiters.remove(edit self, id: Int) -> Waiter {
 
   waiter = @by_id.swap_remove(id) else never
   crowd = listing(waiter.bundle)
-  was_front = @crowds.oldest(crowd) == id
   @crowds.remove(crowd, id)
-  if was_front {
+  if @watched.swap_remove(id) is some(resource) {
     if @crowds.oldest(crowd) is some(next) {
       proof bundles.same_listing_means_same_amounts(waiter.bundle, @by_id[next].bundle)
-      file(edit @fronts, waiter.bundle, next)
+      watch(edit @watched, edit @fronts, waiter.bundle, next, resource)
     }
 
-    unfile(edit @fronts, waiter.bundle, id)
+    @fronts.remove(resource, id)
   }
 
   unfile(edit @wanting, waiter.bundle, id)
@@ -175,15 +195,19 @@ pub fn Waiters.anyone_wants(self, resource: Text) -> Bool {
   @wanting.oldest(resource) is not none
 }
 
-// Whether the request with this id has to wait for this bundle.
-pub fn Waiters.must_wait(self, ledger: Ledger, id: Int, bundle: Bundle) -> Bool {
-  claim result == @is_blocked(ledger, id, bundle)
+// Returns a resource for which the request with this id has to wait, or none if it needn't wait.
+pub fn Waiters.obstacle(self, ledger: Ledger, id: Int, bundle: Bundle) -> Text? {
+  claim (result is not none) == @is_blocked(ledger, id, bundle)
 
-  bundle.any((resource, amount) => amount > @available(ledger, resource, id))
+  for resource, amount in bundle {
+    if amount > @available(ledger, resource, id) { return resource }
+  }
+
+  none
 }
 
 // Whether all of the resource is saved for an earlier waiter, which is one that doesn't lend.
-pub fn Waiters.is_saved_before(self, resource: Text, id: Int) -> Bool {
+fn Waiters.is_saved_before(self, resource: Text, id: Int) -> Bool {
   claim result == any _, earlier in @by_id { earlier.id < id and earlier.saves(resource) }
 
   @saving.oldest(resource) is some(saver) and saver < id
@@ -202,55 +226,19 @@ pub fn Waiters.available(self, ledger: Ledger, resource: Text, id: Int) -> Count
   max(ledger.free(resource) - @reserving.most_before(resource, id), 0)
 }
 
-// Returns the resource's next front whose bundle fits, from `start` on. The caller knows that all
-// who are before `start` are blocked.
+// Returns the next front from `start` on that watches the resource, and wants no more of it than is
+// available at `start`. No more than that is available further back.
 pub fn Waiters.next_that_fits(self, ledger: Ledger, resource: Text, start: Int) -> Int? {
-  proved require every id, waiter in @by_id {
-    id >= start or @is_blocked(ledger, id, waiter.bundle)
-  }
-
-  claim if result is some(id) {
-    id >= start and @by_id.get(id) is some(waiter) and waiter.bundle.has(resource)
-  }
-
-  // It skips nobody who could be granted.
-  claim every id, waiter in @by_id {
-    if waiter.bundle.has(resource) and not @is_blocked(ledger, id, waiter.bundle) {
-      result is some(next) and next <= id
-    }
-  }
-
-  prove every id, waiter in @by_id {
-    if waiter.bundle.has(resource) and not @is_blocked(ledger, id, waiter.bundle) {
-      @crowds.oldest(listing(waiter.bundle)) is some(front)
-        and start <= front <= id
-        and @fronts.has(resource, front)
-        and ledger.fits(@by_id[front].bundle)
-    }
-  } by {
-    front_is_ready_too(self, ledger, id)
-  }
-
-  @fronts.find(resource, start, id => @by_id.get(id) is some(front) and ledger.fits(front.bundle))
+  @fronts.find(resource, start, @available(ledger, resource, start))
 }
 
-// Whatever blocks a crowd's front blocks the rest of it too.
-proof fn front_is_ready_too(waiters: Waiters, ledger: Ledger, id: Int) {
-  require waiters.by_id.has(id)
-
-  spec bundle = waiters.by_id[id].bundle
-
-  require not waiters.is_blocked(ledger, id, bundle)
-
-  claim waiters.crowds.oldest(listing(bundle)) is some(front)
-    and front <= id
-    and waiters.by_id.get(front) is some(first)
-    and not waiters.is_blocked(ledger, front, first.bundle)
-    and every resource, _ in bundle { waiters.fronts.has(resource, front) }
-
-  if waiters.crowds.oldest(listing(bundle)) is some(front) {
-    bundles.same_listing_means_same_amounts(bundle, waiters.by_id[front].bundle)
-  }
+// Has a front watch a resource that blocks it now, and returns false if there's none.
+pub fn Waiters.watch_again(edit self, ledger: Ledger, id: Int) -> Bool {
+  bundle = @by_id[id].bundle
+  resource = @obstacle(ledger, id, bundle) else return false
+  @fronts.remove(@watched[id], id)
+  watch(edit @watched, edit @fronts, bundle, id, resource)
+  true
 }
 
 // Counts a grant against the allowance of each earlier waiter that competes for its bundle. The
@@ -322,6 +310,17 @@ fn Waiters.wanting_any_before(self, end: Int, bundle: Bundle) -> List<Int> {
   ids.sort()
   ids.dedup()
   ids
+}
+
+fn watch(
+  edit watched: Map<Int, Text>,
+  edit fronts: Amounts,
+  bundle: Bundle,
+  id: Int,
+  resource: Str,
+) {
+  watched[id] = resource
+  fronts.put(resource, id, bundle[resource])
 }
 
 // Files a waiter whose allowance has run out.

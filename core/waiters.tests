@@ -8,24 +8,35 @@ fn ledger_with(cpus: Count) -> Ledger {
   ledger
 }
 
-// Each has its cpu, its ram and its allowance. Their ids count from 1.
+// Each has its cpu, its ram and its allowance. Their ids count from 1, and they watch the cpu if
+// they want any.
 fn waiting(requests: [(Int, Int, Count)]) -> Waiters {
   var waiters = Waiters()
   for at, (cpus, rams, allowance) in requests {
     bundle = bundles.of([("cpu", cpus), ("ram", rams)])
-    waiters.add(Waiter { id: at + 1, name: "someone", bundle, allowance })
+    waiters.add(
+      Waiter { id: at + 1, name: "someone", bundle, allowance },
+      if cpus > 0 { cpu } else { ram },
+    )
   }
 
   waiters
 }
 
-test "the search skips the waiters that lack room, and those for other resources" {
+test "the search skips the waiters that lack room, and those that watch other resources" {
   waiters = waiting([(3, 0, 1), (2, 1, 0), (1, 0, 0), (0, 1, 0)])
   expect waiters.next_that_fits(ledger_with(3), cpu, 0) == 1
   expect waiters.next_that_fits(ledger_with(2), cpu, 0) == 2
   expect waiters.next_that_fits(ledger_with(1), cpu, 0) == 3
   expect waiters.next_that_fits(ledger_with(0), cpu, 0) is none
   expect waiters.next_that_fits(ledger_with(1), ram, 0) == 4
+}
+
+test "a front moves on to another resource that blocks it, if there is one" {
+  var waiters = waiting([(1, 10, 1), (1, 9, 1)])
+  expect waiters.watch_again(ledger_with(1), 1) and not waiters.watch_again(ledger_with(1), 2)
+  expect waiters.watched == Map.of_pairs([(1, ram), (2, cpu)])
+  expect waiters.next_that_fits(ledger_with(1), cpu, 0) == 2
 }
 
 test "a resource is saved only from those behind a waiter that can't be passed" {
@@ -42,8 +53,8 @@ test "a grant passes each earlier competitor once, however many resources they s
   _ = waiters.remove(3)
   waiters.count_pass(ledger_with(1), 3, bundles.of([("cpu", 1), ("ram", 1)]))
   expect [1, 2, 4].map(id => Int(waiters.by_id[id].passes)) == [1, 1, 0]
-  expect waiters.must_wait(ledger_with(1), 3, bundles.of([("ram", 1)]))
-  expect not waiters.must_wait(ledger_with(1), 3, bundles.of([("cpu", 1)]))
+  expect waiters.obstacle(ledger_with(1), 3, bundles.of([("ram", 1)])) == ram
+  expect waiters.obstacle(ledger_with(1), 3, bundles.of([("cpu", 1)])) is none
 }
 
 test "nobody wants a resource once its last waiter has gone" {
@@ -54,13 +65,13 @@ test "nobody wants a resource once its last waiter has gone" {
 
 test "each crowd has one front, and the next member takes over when it goes" {
   var waiters = waiting([(1, 1, 1), (2, 0, 1), (1, 1, 0), (1, 1, 5), (2, 0, 1)])
-  expect waiters.fronts.before(cpu, 9) == [1, 2] and waiters.fronts.before(ram, 9) == [1]
+  expect waiters.watched == Map.of_pairs([(1, cpu), (2, cpu)])
 
   _ = waiters.remove(3)
-  expect waiters.fronts.before(cpu, 9) == [1, 2]
+  expect waiters.watched == Map.of_pairs([(1, cpu), (2, cpu)])
 
   _ = waiters.remove(1)
-  expect waiters.fronts.before(cpu, 9) == [2, 4] and waiters.fronts.before(ram, 9) == [4]
+  expect waiters.watched == Map.of_pairs([(2, cpu), (4, cpu)])
 
   for id in [5, 2, 4] { _ = waiters.remove(id) }
   expect waiters == Waiters()

@@ -7,8 +7,9 @@ import random
 const long_size = 10_000
 const short_size = 100
 
-// A call that looked through the whole line for each waiter would be some fifty times slower.
-const most_slowdown = 8
+// A call that looked through the whole line for each waiter would be some fifty times slower. A
+// deeper tree that doesn't fit in the processor's cache makes it up to five.
+const most_slowdown = 16
 
 // Why they wait.
 type Trouble =
