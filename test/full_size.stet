@@ -1,6 +1,6 @@
 // Runs lines as long as users have them. The time limits leave room for a busy machine.
 
-import permits { Grant, Permits, Pool, Request, Ticket }
+import permits { Blocker, Grant, Permits, Pool, Request, Ticket }
 import random
 import tasks
 
@@ -253,9 +253,58 @@ fn hand_over_beside_line(allowance: Size) -> Duration {
   }
 }
 
+fn files_of(amount: Int) -> List<(Text, Int)> {
+  List.filled_by(50_000, at => ("file {at}", amount))
+}
+
+fn hand_over_every_file(lends: Bool) -> Duration {
+  files = files_of(1)
+  with Permits = Pool(files) {
+    holder = permits.acquire(asking_for(files), 0s)
+    ticket = permits.ask(asking_for(files, lends))
+
+    start = Clock.monotonic()
+    holder.release()
+
+    time = Clock.monotonic() - start
+    grant = ticket.collect(0s)
+    check(files.all(((name, _)) => grant.held(name) == 1), "the waiter has every file")
+    time
+  }
+}
+
+// Returns how long it took to list the holders, and for them all to release.
+fn wait_for_a_holder_of_each_file() -> (Duration, Duration) {
+  files = files_of(1)
+  with Permits = Pool(files) {
+    holders = files.map(file => permits.acquire(asking_for([file]), 0s))
+    ticket = permits.ask(asking_for(files))
+
+    asked = Clock.monotonic()
+    blockers = ticket.blockers()
+
+    listing = Clock.monotonic() - asked
+    expected = List.filled_by(files.size, at => {
+      Blocker { id: holders[at].id(), name: "someone", reason: :holds, amounts: [files[at]] }
+    })
+
+    check(blockers == expected, "each holder is listed with its file, oldest first")
+
+    start = Clock.monotonic()
+    for holder in take holders {
+      check(is_waiting(ticket), "the waiter isn't granted early")
+      holder.release()
+    }
+
+    releasing = Clock.monotonic() - start
+    check(ticket.wait(0s), "the last release grants the waiter")
+    (listing, releasing)
+  }
+}
+
 // Each extra is a new resource, so a call that went through the grant would get slower and slower.
 fn take_many_resources() -> Duration {
-  files = List.filled_by(50_000, at => ("file {at}", 1))
+  files = files_of(1)
   with Permits = Pool(files) {
     grant = permits.acquire(Request { name: "holder", bundle: [], allowance: 0 }, 0s)
 
@@ -325,6 +374,14 @@ fn main() -> u8 {
     verdicts.push(is_quick("handovers beside a line with allowance {allowance}", time, 500ms))
   }
 
+  for lends in [false, true] {
+    time = hand_over_every_file(lends)
+    verdicts.push(is_quick("handing over every file, lending {lends}", time, 1s))
+  }
+
+  (listing, releasing) = wait_for_a_holder_of_each_file()
+  verdicts.push(is_quick("listing a holder of each file", listing, 1s))
+  verdicts.push(is_quick("releasing each file in turn", releasing, 2s))
   verdicts.push(is_quick("taking many resources one by one", take_many_resources(), 2s))
   verdicts.push(is_quick("taking more ahead of a line", take_more_ahead_of_line(), 2s))
 
