@@ -8,7 +8,8 @@
 // So a search only meets the fronts that watch its resource, and of those just the ones that fit.
 
 import ./amounts { Amounts }
-import ./bundles { Bundle, Count, Listing, listing }
+import ./bundles { Bundle, Count, Listing, amount_of, listing }
+import ./checklists { Checklists }
 import ./index { Index }
 import ./ledger { Ledger, Usage, free_in }
 
@@ -25,12 +26,13 @@ pub data Waiter {
 
 pub type Waiters {
   pub readonly by_id: Map<Int, Waiter> = Map(),
-  wanting: Index<Text> = Index.new(),    // Each waiter, under each of its resources.
-  saving: Index<Text> = Index.new(),     // The same for those who can't be passed and don't lend.
-  reserving: Amounts = Amounts(),        // The same for those who can't be passed and do lend.
-  crowds: Index<Listing> = Index.new(),  // Each waiter, under its whole bundle.
-  watched: Map<Int, Text> = Map(),       // The resource that each front watches.
-  fronts: Amounts = Amounts(),           // Each front, under that resource.
+  wanting: Index<Text> = Index.new(),     // Each waiter, under each of its resources.
+  saving: Index<Text> = Index.new(),      // The same for those who can't be passed and don't lend.
+  reserving: Amounts = Amounts(),         // The same for those who can't be passed and do lend.
+  crowds: Index<Listing> = Index.new(),   // Each waiter, under its whole bundle.
+  watched: Map<Int, Text> = Map(),        // The resource that each front watches.
+  fronts: Amounts = Amounts(),            // Each front, under that resource.
+  checklists: Checklists = Checklists(),  // Where a front should look for the next one to watch.
 }
   claim every id, waiter in @by_id { waiter.id == id }
   claim every resource: Text {
@@ -182,6 +184,7 @@ pub fn Waiters.remove(edit self, id: Int) -> Waiter {
     }
 
     @fronts.remove(resource, id)
+    @checklists.forget(id, waiter.bundle)
   }
 
   unfile(edit @wanting, waiter.bundle, id)
@@ -234,11 +237,21 @@ pub fn Waiters.next_that_fits(self, ledger: Ledger, resource: Text, start: Int) 
 
 // Has a front watch a resource that blocks it now, and returns false if there's none.
 pub fn Waiters.watch_again(edit self, ledger: Ledger, id: Int) -> Bool {
-  bundle = @by_id[id].bundle
-  resource = @obstacle(ledger, id, bundle) else return false
+  resource = @next_obstacle(ledger, id) else return false
   @fronts.remove(@watched[id], id)
-  watch(edit @watched, edit @fronts, bundle, id, resource)
+  watch(edit @watched, edit @fronts, @by_id[id].bundle, id, resource)
   true
+}
+
+// Answers as `obstacle` does, but only goes through the whole bundle if the checklist has nothing.
+fn Waiters.next_obstacle(edit self, ledger: Ledger, id: Int) -> Text? {
+  while @checklists.cross_off(id) is some(resource) {
+    if amount_of(@by_id[id].bundle, resource) > @available(ledger, resource, id) { return resource }
+  }
+
+  resource = try @obstacle(ledger, id, @by_id[id].bundle)
+  @checklists.start(id, @by_id[id].bundle)
+  resource
 }
 
 // Counts a grant against the allowance of each earlier waiter that competes for its bundle. The
@@ -257,6 +270,7 @@ pub fn Waiters.count_pass(edit self, ledger: Ledger, granted: Int, bundle: Bundl
         == waiter.passes + Int(id < granted and waiter.competes_with(ledger.resources, bundle))
   }
 
+  @checklists.reopen(bundle)
   passed = @wanting_any_before(granted, bundle)
   for at, id in passed {
     invariant every i: Int { @by_id.has(i) == (old @by_id).has(i) }
@@ -284,7 +298,9 @@ pub fn Waiters.count_pass(edit self, ledger: Ledger, granted: Int, bundle: Bundl
     prove waiter.competes_with(ledger.resources, bundle)
     prove (old @by_id)[id].competes_with(ledger.resources, bundle)
     waiter.passes += 1
-    if not waiter.can_be_passed() { start_saving(edit @saving, edit @reserving, waiter) }
+    if waiter.can_be_passed() { continue }
+    start_saving(edit @saving, edit @reserving, waiter)
+    @checklists.reopen(waiter.bundle)
   }
 }
 
