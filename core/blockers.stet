@@ -96,9 +96,18 @@ fn overlap(theirs: Bundle, ours: Bundle) -> List<(Text, Int)> {
     if theirs.has(resource) { mentions(result, resource) }
   }
 
+  // A wide bundle may meet any number of narrow ones, so only the narrower is gone through.
   var amounts = List<(Text, Int)>()
-  for resource, _ in ours {
-    if theirs.get(resource) is some(amount) { amounts.push((resource, amount)) }
+  if ours.size <= theirs.size {
+    for resource, _ in ours {
+      if theirs.get(resource) is some(amount) { amounts.push((resource, amount)) }
+    }
+  } else {
+    for resource, amount in theirs {
+      if ours.has(resource) { amounts.push((resource, amount)) }
+    }
+
+    amounts.sort_by_int(((resource, _)) => ours.position(resource) else never)
   }
 
   amounts

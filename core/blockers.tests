@@ -30,3 +30,14 @@ test "an earlier waiter blocks only once its allowance has run out" {
   expect described(machine, small) == ["large goes first for 4 cpu and 3 ram"]
   expect described(machine, large) == ["ann holds 2 cpu", "passer holds 1 cpu"]
 }
+
+test "a blocker's amounts are in the waiter's order, whichever of them wants more resources" {
+  var machine = small_machine()
+  for resource in ["disk", "gpu"] { machine.add_resource(resource, 4) }
+  their_gpus = each(0, 1)
+  theirs = bundles.of([("ram", 3), ("gpu", their_gpus), ("cpu", 4)])
+  _ = [machine.ask("ann", theirs, 0), machine.ask("bo", theirs, 0)]
+  cy = machine.ask("cy", bundles.of([("cpu", 1), ("disk", 1), ("ram", 2)]), 0)
+  expect described(machine, cy)
+    == ["ann holds 4 cpu and 3 ram", "bo goes first for 4 cpu and 3 ram"]
+}
