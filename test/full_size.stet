@@ -302,6 +302,24 @@ fn wait_for_a_holder_of_each_file() -> (Duration, Duration) {
   }
 }
 
+fn pass_a_lender_of_each_file(capacity: Int, allowance_left: Int) -> Duration {
+  files = files_of(1)
+  with Permits = Pool(files_of(capacity) + [("gpu", 1)]) {
+    _gpu = permits.acquire(one("gpu"), 0s)
+    line = files.map(file => permits.ask(Request {
+      ..asking_for([("gpu", 1), file], lends: true),
+      allowance: 5,
+    }))
+
+    start = Clock.monotonic()
+    _grant = permits.acquire(asking_for(files), 0s)
+
+    time = Clock.monotonic() - start
+    check(line.all(ticket => ticket.allowance_left() == allowance_left), "only a pass counts")
+    time
+  }
+}
+
 // Each extra is a new resource, so a call that went through the grant would get slower and slower.
 fn take_many_resources() -> Duration {
   files = files_of(1)
@@ -382,6 +400,8 @@ fn main() -> u8 {
   (listing, releasing) = wait_for_a_holder_of_each_file()
   verdicts.push(is_quick("listing a holder of each file", listing, 1s))
   verdicts.push(is_quick("releasing each file in turn", releasing, 2s))
+  verdicts.push(is_quick("borrowing every file", pass_a_lender_of_each_file(2, 5), 1s))
+  verdicts.push(is_quick("passing a lender of each file", pass_a_lender_of_each_file(1, 4), 1s))
   verdicts.push(is_quick("taking many resources one by one", take_many_resources(), 2s))
   verdicts.push(is_quick("taking more ahead of a line", take_more_ahead_of_line(), 2s))
 
