@@ -10,7 +10,7 @@ const narrow_size = 100
 // A call that went through the whole bundle for each file would be some fifty times slower.
 const most_slowdown = 16
 
-// In each of these, one request waits for every file.
+// In each of these, one request wants every file. It waits, except in the last two.
 type Job =
   | release_all
   | give_back_each
@@ -21,6 +21,8 @@ type Job =
   | refuse_ahead
   | list_holders
   | list_waiters
+  | acquire_past_each
+  | take_more_past_each
 
 // The order in which the others come to the files.
 type Order = same | opposite | shuffled
@@ -86,6 +88,14 @@ fn Kind.time_job(self, all: [File], others: [File]) -> Duration {
         :refuse_ahead => Permits.set_capacity("gpu", 0)
         :list_waiters => { _ = waiter.blockers() }
         else => while line.pop() is some(_leaver) {}
+      })
+    }
+    :acquire_past_each | :take_more_past_each => {
+      _line = @line_up(others, allowance: 5)
+      timed(() => if @job is :acquire_past_each {
+        @ask(all).collect(0s).release()
+      } else {
+        gpu.take_more(all)
       })
     }
   }
