@@ -22,6 +22,7 @@ None.
 16. If my request is refused as I make it, for whatever reason, other tasks get to run before I'm told. That goes for acquiring, asking for a ticket and taking more.
 17. A line of 50,000 for one resource alone gets its timeouts on time, whatever amounts they want, and whether or not they lend.
 18. Refusing waiters in a shrink never costs the square of the line's length.
+19. A bundle never costs the square of its number of resources, whether it's waiting, being granted or listing its blockers.
 
 ## Other rules
 - Grants that were made before a shrink may come to more than the new capacity. None of that resource is granted until enough has come back.

@@ -135,7 +135,14 @@ pub fn Waiter.spares(self, ledger: Ledger, resource: Str, amount: Count) -> Bool
 fn Waiter.spares_all(self, ledger: Ledger, bundle: Bundle) -> Bool {
   claim result == not @competes_with(ledger.resources, bundle)
 
-  bundle.all((resource, amount) => @spares(ledger, resource, amount))
+  // A wide bundle may meet any number of narrow ones, so only the narrower is gone through.
+  if bundle.size <= @bundle.size {
+    bundle.all((resource, amount) => @spares(ledger, resource, amount))
+  } else {
+    @bundle.all(
+      (resource, _) => not bundle.has(resource) or @spares(ledger, resource, bundle[resource])
+    )
+  }
 }
 
 pub fn Waiters.new() -> Waiters {
