@@ -104,6 +104,10 @@ fn overlap(theirs: Bundle, ours: Bundle) -> List<(Text, Int)> {
     }
   } else {
     for resource, amount in theirs {
+      invariant every r, _ in ours {
+        if theirs.has(r) and not _rest.has(r) { mentions(amounts, r) }
+      }
+
       if ours.has(resource) { amounts.push((resource, amount)) }
     }
 

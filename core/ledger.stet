@@ -62,7 +62,8 @@ pub fn Ledger.held(self, resource: Str) -> Count {
 pub fn Ledger.free(self, resource: Str) -> Count {
   claim result == free_in(@resources, resource)
 
-  max(@capacity(resource) - @held(resource), 0)
+  usage = @resources.get(resource) else return 0
+  max(usage.capacity - usage.held, 0)
 }
 
 pub fn Ledger.has_room(self, resource: Str, amount: Int) -> Bool {

@@ -7,7 +7,7 @@ import ./agenda { Agenda }
 import ./bundles { Bundle, Count, amount_of }
 import ./ledger { Holder, Ledger, PastGrant, free_in }
 import ./problems { Problem }
-import ./waiters { Waiter, Waiters, is_same_request }
+import ./waiters { Waiter, Waiters, crowds_wait_with_their_fronts, is_same_request }
 
 pub type Line {
   pub readonly ledger: Ledger = Ledger(),
@@ -25,6 +25,7 @@ pub type Line {
 
   // Nobody waits without a reason.
   claim all_are_blocked(@ledger, @waiters)
+  claim all_watch_obstacles(@ledger, @waiters)
 
   claim every pub method { grants_within_capacity(old @ledger, @ledger) }
   claim every pub method except [add_resource, set_capacity] {
@@ -315,11 +316,9 @@ fn withdraw(edit waiters: Waiters, edit agenda: Agenda, id: Int) -> Waiter {
   // A waiter only holds up later ones, and only if it can't be passed.
   if not waiter.can_be_passed() { add_wanted(edit agenda, waiters, waiter.bundle, id) }
   prove every ledger: Ledger {
-    every other, later in waiters.by_id {
-      if (old waiters).is_blocked(ledger, other, later.bundle) {
-        waiters.is_blocked(ledger, other, later.bundle)
-          or (other > id
-            and any resource, amount in later.bundle { waiter.holds_up(ledger, resource, amount) })
+    every other, resource in waiters.watched {
+      if (old waiters).waits_for(ledger, other, resource) {
+        waiters.waits_for(ledger, other, resource) or agenda.covers(resource, other)
       }
     }
   }
@@ -356,7 +355,7 @@ fn serve(edit ledger: Ledger, edit waiters: Waiters, take agenda: Agenda) -> Lis
   proved require every _, waiter in waiters.by_id { is_in_good_standing(ledger, waiter) }
   proved require every id, _ in waiters.by_id { id < Int.max_value() }
   proved require misses_nobody(agenda, ledger, waiters)
-  claim all_are_blocked(ledger, waiters)
+  claim all_are_blocked(ledger, waiters) and all_watch_obstacles(ledger, waiters)
   claim if all_are_blocked(old ledger, old waiters) { identical(ledger, old ledger) }
   claim only_serves(old ledger, old waiters, ledger, waiters)
   claim lists_new_grants(result, old ledger, ledger)
@@ -370,15 +369,15 @@ fn serve(edit ledger: Ledger, edit waiters: Waiters, take agenda: Agenda) -> Lis
     invariant only_serves(old ledger, old waiters, ledger, waiters)
     invariant lists_new_grants(granted, old ledger, ledger)
     invariant if all_are_blocked(old ledger, old waiters) {
-      identical(ledger, old ledger) and identical(waiters, old waiters)
+      identical(ledger, old ledger) and identical(waiters.by_id, (old waiters).by_id)
     }
 
-    prove every other, later in waiters.by_id {
-      waiters.is_blocked(ledger, other, later.bundle)
-        or (other >= start
-          and (later.bundle.has(resource) or any r, _ in later.bundle { agenda.covers(r, other) }))
+    prove every other, watched in waiters.watched {
+      waiters.waits_for(ledger, other, watched)
+        or (other >= start and (watched == resource or agenda.covers(watched, other)))
     }
 
+    proof crowds_wait_with_their_fronts(waiters, ledger, start)
     id = waiters.next_that_fits(ledger, resource, start) else continue
 
     // An earlier waiter for some other resource may have to go first. Once it's this one's turn,
@@ -386,6 +385,10 @@ fn serve(edit ledger: Ledger, edit waiters: Waiters, take agenda: Agenda) -> Lis
     agenda.add(resource, id)
     if id == start and not waiters.watch_again(ledger, id) {
       prove misses_nobody(agenda, ledger, waiters)
+      prove every other, earlier in waiters.by_id {
+        other >= id or waiters.is_blocked(ledger, other, earlier.bundle)
+      }
+
       waiter = withdraw(edit waiters, edit agenda, id)
       prove every other, earlier in waiters.by_id {
         other > id or waiters.is_blocked(ledger, other, earlier.bundle)
@@ -397,6 +400,7 @@ fn serve(edit ledger: Ledger, edit waiters: Waiters, take agenda: Agenda) -> Lis
     }
   }
 
+  proof crowds_wait_with_their_fronts(waiters, ledger, Int.max_value())
   granted
 }
 
@@ -458,6 +462,13 @@ fn grant(edit ledger: Ledger, edit waiters: Waiters, take request: Waiter) {
     if (old waiters).is_blocked(old ledger, id, waiter.bundle) {
       waiters.is_blocked(ledger, id, waiter.bundle)
     }
+  }
+
+  claim every id, resource in waiters.watched {
+    (old waiters).watched.get(id) == resource
+      and if (old waiters).waits_for(old ledger, id, resource) {
+        waiters.waits_for(ledger, id, resource)
+      }
   }
 
   Waiter { id, name, bundle, .. } = take request

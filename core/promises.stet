@@ -67,11 +67,14 @@ spec fn all_are_blocked(ledger: Ledger, waiters: Waiters) -> Bool {
   every id, waiter in waiters.by_id { waiters.is_blocked(ledger, id, waiter.bundle) }
 }
 
-// Each waiter that could be granted will be looked at.
+spec fn all_watch_obstacles(ledger: Ledger, waiters: Waiters) -> Bool {
+  every id, resource in waiters.watched { waiters.waits_for(ledger, id, resource) }
+}
+
+// Each front that's no longer blocked by what it watches will be looked at.
 spec fn misses_nobody(agenda: Agenda, ledger: Ledger, waiters: Waiters) -> Bool {
-  every id, waiter in waiters.by_id {
-    waiters.is_blocked(ledger, id, waiter.bundle)
-      or any resource, _ in waiter.bundle { agenda.covers(resource, id) }
+  every id, resource in waiters.watched {
+    waiters.waits_for(ledger, id, resource) or agenda.covers(resource, id)
   }
 }
 
@@ -133,6 +136,10 @@ proof fn passing_keeps_the_rules(
     if waiting.is_blocked(before, id, waiter.bundle) { left.is_blocked(after, id, waiter.bundle) }
   }
 
+  claim every id, resource in waiting.watched {
+    if waiting.waits_for(before, id, resource) { left.waits_for(after, id, resource) }
+  }
+
   prove every resource: Text {
     free_in(after.resources, resource) <= free_in(before.resources, resource)
   }
@@ -150,6 +157,14 @@ proof fn passing_keeps_the_rules(
   }
 
   prove every _, waiter in left.by_id { waiter.passes == times_passed(after, waiter) }
+  prove every other, earlier in waiting.by_id {
+    if other < place and earlier.competes_with(before.resources, bundle) {
+      earlier.passes < earlier.allowance
+    }
+  }
+
+  prove every _, waiter in left.by_id { waiter.passes <= waiter.allowance }
+  prove every _, waiter in left.by_id { is_possible(after, waiter.bundle) }
   prove every other, earlier in waiting.by_id {
     every resource: Text {
       every amount: Int {

@@ -26,12 +26,12 @@ pub data Waiter {
 
 pub type Waiters {
   pub readonly by_id: Map<Int, Waiter> = Map(),
-  wanting: Index<Text> = Index.new(),     // Each waiter, under each of its resources.
-  saving: Index<Text> = Index.new(),      // The same for those who can't be passed and don't lend.
-  reserving: Amounts = Amounts(),         // The same for those who can't be passed and do lend.
-  crowds: Index<Listing> = Index.new(),   // Each waiter, under its whole bundle.
-  watched: Map<Int, Text> = Map(),        // The resource that each front watches.
-  fronts: Amounts = Amounts(),            // Each front, under that resource.
+  wanting: Index<Text> = Index.new(),  // Each waiter, under each of its resources.
+  saving: Index<Text> = Index.new(),  // The same for those who can't be passed and don't lend.
+  reserving: Amounts = Amounts(),  // The same for those who can't be passed and do lend.
+  crowds: Index<Listing> = Index.new(),  // Each waiter, under its whole bundle.
+  pub readonly watched: Map<Int, Text> = Map(),  // The resource that each front watches.
+  fronts: Amounts = Amounts(),  // Each front, under that resource.
   checklists: Checklists = Checklists(),  // Where a front should look for the next one to watch.
 }
   claim every id, waiter in @by_id { waiter.id == id }
@@ -122,6 +122,13 @@ pub spec fn Waiters.is_blocked_by(
   }
 }
 
+// The waiter with this id wants the resource, and can't have it yet.
+pub spec fn Waiters.waits_for(self, ledger: Ledger, id: Int, resource: Str) -> Bool {
+  @by_id.get(id) is some(waiter)
+    and waiter.bundle.get(resource) is some(amount)
+    and @is_blocked_by(ledger, id, resource, amount)
+}
+
 pub fn Waiter.can_be_passed(self) -> Bool { @passes < @allowance }
 
 // Whether a later request can have this much of the resource without competing with the waiter.
@@ -153,12 +160,16 @@ pub fn Waiters.new() -> Waiters {
 
 // `obstacle` is a resource that blocks the waiter.
 pub fn Waiters.add(edit self, take waiter: Waiter, obstacle: Str) {
-  proved require every id, _ in @by_id { id < waiter.id }
+  proved require waiter.bundle.has(obstacle) and every id, _ in @by_id { id < waiter.id }
   claim every id: Int {
     identical(
       @by_id.get(id),
       if id == (old waiter).id { some(old waiter) } else { (old @by_id).get(id) },
     )
+  }
+
+  claim every id, resource in @watched {
+    (old @watched).get(id) == resource or (id == (old waiter).id and resource == obstacle)
   }
 
   id = waiter.id
@@ -179,6 +190,13 @@ pub fn Waiters.remove(edit self, id: Int) -> Waiter {
   claim identical(result, (old @by_id)[id]) and not @by_id.has(id)
   claim every other: Int {
     other == id or identical(@by_id.get(other), (old @by_id).get(other))
+  }
+
+  claim every other, resource in @watched {
+    (old @watched).get(other) == resource
+      or (other > id
+        and (old @watched).get(id) == resource
+        and @by_id[other].bundle.get(resource) == result.bundle.get(resource))
   }
 
   waiter = @by_id.swap_remove(id) else never
@@ -208,6 +226,9 @@ pub fn Waiters.anyone_wants(self, resource: Text) -> Bool {
 // Returns a resource for which the request with this id has to wait, or none if it needn't wait.
 pub fn Waiters.obstacle(self, ledger: Ledger, id: Int, bundle: Bundle) -> Text? {
   claim (result is not none) == @is_blocked(ledger, id, bundle)
+  claim if result is some(resource) {
+    bundle.get(resource) is some(amount) and @is_blocked_by(ledger, id, resource, amount)
+  }
 
   for resource, amount in bundle {
     if amount > @available(ledger, resource, id) { return resource }
@@ -226,9 +247,9 @@ fn Waiters.is_saved_before(self, resource: Text, id: Int) -> Bool {
 // The most of the resource that a request with this id could have without waiting.
 pub fn Waiters.available(self, ledger: Ledger, resource: Text, id: Int) -> Count {
   claim result <= free_in(ledger.resources, resource)
-  claim every amount in 1..=free_in(ledger.resources, resource) {
-    (amount > result) == any _, earlier in @by_id {
-      earlier.id < id and earlier.holds_up(ledger, resource, amount)
+  claim every amount: Int {
+    if amount > 0 {
+      (amount > result) == @is_blocked_by(ledger, id, resource, amount)
     }
   }
 
@@ -239,11 +260,31 @@ pub fn Waiters.available(self, ledger: Ledger, resource: Text, id: Int) -> Count
 // Returns the next front from `start` on that watches the resource, and wants no more of it than is
 // available at `start`. No more than that is available further back.
 pub fn Waiters.next_that_fits(self, ledger: Ledger, resource: Text, start: Int) -> Int? {
+  claim if result is some(id) { id >= start and @watched.get(id) == resource }
+
+  // It skips nobody who could be granted.
+  claim every id, watched in @watched {
+    if id >= start and watched == resource and not @waits_for(ledger, id, resource) {
+      result is some(next) and next <= id
+    }
+  }
+
   @fronts.find(resource, start, @available(ledger, resource, start))
 }
 
 // Has a front watch a resource that blocks it now, and returns false if there's none.
 pub fn Waiters.watch_again(edit self, ledger: Ledger, id: Int) -> Bool {
+  proved require @watched.has(id)
+  claim identical(@by_id, old @by_id)
+  claim result == (old self).is_blocked(ledger, id, @by_id[id].bundle)
+  claim every other, resource in @watched {
+    if result and other == id {
+      @waits_for(ledger, id, resource)
+    } else {
+      (old @watched).get(other) == resource
+    }
+  }
+
   resource = @next_obstacle(ledger, id) else return false
   @fronts.remove(@watched[id], id)
   watch(edit @watched, edit @fronts, @by_id[id].bundle, id, resource)
@@ -252,6 +293,11 @@ pub fn Waiters.watch_again(edit self, ledger: Ledger, id: Int) -> Bool {
 
 // Answers as `obstacle` does, but only goes through the whole bundle if the checklist has nothing.
 fn Waiters.next_obstacle(edit self, ledger: Ledger, id: Int) -> Text? {
+  proved require @by_id.has(id)
+  claim identical(self, Waiters { ..old self, checklists: @checklists })
+  claim (result is not none) == @is_blocked(ledger, id, @by_id[id].bundle)
+  claim if result is some(resource) { @waits_for(ledger, id, resource) }
+
   while @checklists.cross_off(id) is some(resource) {
     if amount_of(@by_id[id].bundle, resource) > @available(ledger, resource, id) { return resource }
   }
@@ -259,6 +305,22 @@ fn Waiters.next_obstacle(edit self, ledger: Ledger, id: Int) -> Text? {
   resource = try @obstacle(ledger, id, @by_id[id].bundle)
   @checklists.start(id, @by_id[id].bundle)
   resource
+}
+
+// Whatever blocks a crowd's front blocks the rest of it too.
+pub proof fn crowds_wait_with_their_fronts(waiters: Waiters, ledger: Ledger, end: Int) {
+  require every id, resource in waiters.watched {
+    id >= end or waiters.waits_for(ledger, id, resource)
+  }
+
+  claim every id, waiter in waiters.by_id {
+    id >= end or waiters.is_blocked(ledger, id, waiter.bundle)
+  } by {
+    if waiters.crowds.oldest(listing(waiter.bundle)) is some(front) {
+      bundles.same_listing_means_same_amounts(waiter.bundle, waiters.by_id[front].bundle)
+      prove waiters.watched.has(front)
+    }
+  }
 }
 
 // Counts a grant against the allowance of each earlier waiter that competes for its bundle. The
@@ -270,6 +332,7 @@ pub fn Waiters.count_pass(edit self, ledger: Ledger, granted: Int, bundle: Bundl
     }
   }
 
+  claim identical(@watched, old @watched)
   claim every id: Int { @by_id.has(id) == (old @by_id).has(id) }
   claim every id, waiter in old @by_id {
     is_same_request(@by_id[id], waiter)
@@ -342,6 +405,8 @@ fn watch(
   id: Int,
   resource: Str,
 ) {
+  proved require bundle.has(resource)
+
   watched[id] = resource
   fronts.put(resource, id, bundle[resource])
 }
