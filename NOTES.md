@@ -1,7 +1,7 @@
 # Notes
 
 ## Open questions
-None.
+- Should rule 17 hold while thousands of small requests pass that line? Each grant looks through the waiters that it passes, as rule 9 allows. So if 25,000 with large allowances wait 1 s while 25,000 others pass them, the last is told after 4 s, or 9 s if they lend. For now that counts as serving different bundles, which may be slow.
 
 ## Rules that must always hold
 1. I'm never granted a resource if that would put more of it in use than its capacity.

@@ -34,6 +34,8 @@ These have since been settled. README.md has today's timings for long lines, and
 ## Independent review after taking more, 2027-01-07
 I read the code and the claims, called the package from built programs, and tried slips against the prover. I changed no code.
 
+The bugs in this review and the next have since been fixed, and their questions settled. README.md has today's timings.
+
 ### Bugs
 1. **A loop of tries hangs its core while the resource is shrunk below what it asks for.**
    - Input: make a pool with 4 cpu, and shrink it to 2. One task calls `acquire` for 4 cpu with `0s` in a loop, and goes round again on any failure. Another task on the same core sleeps for 10 ms, and then grows cpu to 8.
