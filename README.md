@@ -126,7 +126,7 @@ with Permits = Pool([("gpu", 1), ("memory", 1000)]) {
 Other callers wait while a call runs, so any of these can make their timeouts late.
 - **Serving a line for different bundles may take time in the square of its length,** even with just two bundles, and more so if they lend. There are two causes:
   - A grant takes time in proportion to the earlier waiters that want any of its resources, even lenders whose allowances it doesn't use. Large allowances and lending both let many grants go ahead of many waiters.
-  - A call that frees a resource, or stops saving it, may look at one waiter for each different bundle that was waiting for it and is still blocked. Rounding amounts to a few sizes helps with this cause alone.
+  - A call that frees a resource, or stops saving it, may look at one waiter for each different bundle that was waiting for it and is still blocked. Rounding amounts to a few sizes limits that, but doesn't remove the first cause.
 - **So may serving a crowd whose members all take more,** since every waiter counts as earlier than an extra. Ask for everything at once if you can.
 - **Each list of blockers takes time in proportion to the whole pool,** so a crowd whose members all ask for one can overrun its timeouts. Have only a few of them ask. A change of capacity looks through the whole pool too.
 
@@ -172,7 +172,7 @@ These are proved of the calls that you make:
 - `acquire` and `collect` return a Grant only once the pool has said that it's granted.
 - `acquire`, `collect` and `wait` fail only if the pool refused the request, a wait ended without the grant, or the task was found to be canceled or late.
 - `take_more` asks the pool once, unless the task was found to be canceled or late, and succeeds exactly when the pool added the extra.
-- When `acquire`, `ask` or `take_more` is refused as you make it, it pauses before it fails. That other tasks then run is only tested.
+- When `acquire`, `ask` or `take_more` is refused as you make it, it reaches the step that gives way to other tasks before it fails. That they then run is only tested.
 - A ticket or a grant is used or dropped in a pool only after that pool has said that it issued it.
 
 No amount, however large, can make a sum in the package overflow, and no lookup can panic apart from the run-time check below. The pool would only run out of ids after 2^63 requests.
