@@ -160,7 +160,8 @@ pub fn Waiters.new() -> Waiters {
 
 // `obstacle` is a resource that blocks the waiter.
 pub fn Waiters.add(edit self, take waiter: Waiter, obstacle: Str) {
-  proved require waiter.bundle.has(obstacle) and every id, _ in @by_id { id < waiter.id }
+  require waiter.bundle.has(obstacle)
+  proved require every id, _ in @by_id { id < waiter.id }
   claim every id: Int {
     identical(
       @by_id.get(id),
