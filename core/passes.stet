@@ -20,7 +20,7 @@ pub fn Waiters.count_pass(edit self, ledger: Ledger, granted: Int, bundle: Bundl
   }
 
   @checklists.reopen(bundle)
-  passed = @wanting_any_before(granted, bundle)
+  passed = @filing.wanting_any_before(granted, bundle)
   for at, id in passed {
     invariant every i: Int { @by_id.has(i) == (old @by_id).has(i) }
     invariant every i, waiter in old @by_id {
@@ -32,13 +32,8 @@ pub fn Waiters.count_pass(edit self, ledger: Ledger, granted: Int, bundle: Bundl
 
     invariant every resource: Text {
       every i: Int {
-        @saving.has(resource, i) == (@by_id.get(i) is some(waiter) and waiter.saves(resource))
-      }
-    }
-
-    invariant every resource: Text {
-      every i: Int {
-        @reserving.get(resource, i) == @by_id.get(i)?.reserved(resource)
+        @filing.wants(resource, i) == (old @filing).wants(resource, i)
+          and @filing.saved(resource, i) == @by_id.get(i)?.saved(resource)
       }
     }
 
@@ -48,33 +43,9 @@ pub fn Waiters.count_pass(edit self, ledger: Ledger, granted: Int, bundle: Bundl
     prove (old @by_id)[id].competes_with(ledger.resources, bundle)
     waiter.passes += 1
     if waiter.can_be_passed() { continue }
-    start_saving(edit @saving, edit @reserving, waiter)
+    @filing.file(waiter, is_new: false)
     @checklists.reopen(waiter.bundle)
   }
-}
-
-fn Waiters.wanting_any_before(self, end: Int, bundle: Bundle) -> List<Int> {
-  claim every later in 0..result.size {
-    every earlier in 0..later { result[earlier] < result[later] }
-  }
-
-  claim every id: Int {
-    result.has(id)
-      == (id < end and @by_id.get(id) is some(waiter) and bundles.overlap(bundle, waiter.bundle))
-  }
-
-  var ids = List<Int>()
-  for resource, _ in bundle {
-    invariant every id: Int {
-      ids.has(id) == (id < end and any r, _ in bundle { not _rest.has(r) and @wanting.has(r, id) })
-    }
-
-    ids.append(@wanting.before(resource, end))
-  }
-
-  ids.sort()
-  ids.dedup()
-  ids
 }
 
 fn Waiter.spares_all(self, ledger: Ledger, bundle: Bundle) -> Bool {

@@ -2,13 +2,11 @@
 
 part of waiters
 
-spec fn Waiter.saves(self, resource: Str) -> Bool {
-  @passes >= @allowance and not @lends and @bundle.has(resource)
-}
-
-// How much of the resource has to be left free for it, if it lends.
-spec fn Waiter.reserved(self, resource: Str) -> Int? {
-  if @passes >= @allowance and @lends { @bundle.get(resource) } else { none }
+// What's saved of the resource for this waiter, which is nothing while it can still be passed.
+pub spec fn Waiter.saved(self, resource: Str) -> Saved? {
+  if @passes < @allowance { return none }
+  wanted = try @bundle.get(resource)
+  if @lends { :amount(wanted) } else { :all }
 }
 
 // Whether a later request for this much of the resource competes with the waiter for it.

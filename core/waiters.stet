@@ -1,11 +1,11 @@
-// Keeps those who are waiting, filed by what they want, so that a question about one resource never
-// involves the waiters for another. This file has their coming and going, and says who has to wait.
+// Keeps those who are waiting, and says whether a request has to wait.
 
 part fronts, passes, waiter_terms
 
 import ./amounts { Amounts }
 import ./bundles { Bundle, Count, Listing, amount_of, listing }
 import ./checklists { Checklists }
+import ./filing { Filing, Saved }
 import ./index { Index }
 import ./ledger { Ledger, Usage, free_in }
 
@@ -22,9 +22,7 @@ pub data Waiter {
 
 pub type Waiters {
   pub readonly by_id: Map<Int, Waiter> = Map(),
-  wanting: Index<Text> = Index.new(),  // Each waiter, under each of its resources.
-  saving: Index<Text> = Index.new(),  // The same for those who can't be passed and don't lend.
-  reserving: Amounts = Amounts(),  // The same for those who can't be passed and do lend.
+  filing: Filing = Filing(),  // Each waiter, under each of its resources.
   crowds: Index<Listing> = Index.new(),  // Each waiter, under its whole bundle.
   pub readonly watched: Map<Int, Text> = Map(),  // The resource that each front watches.
   fronts: Amounts = Amounts(),  // Each front, under that resource.
@@ -33,12 +31,13 @@ pub type Waiters {
   claim every id, waiter in @by_id { waiter.id == id }
   claim every resource: Text {
     every id: Int {
-      @wanting.has(resource, id) == (@by_id.get(id) is some(waiter) and waiter.bundle.has(resource))
+      @filing.wants(resource, id)
+        == (@by_id.get(id) is some(waiter) and waiter.bundle.has(resource))
     }
   }
   claim every resource: Text {
     every id: Int {
-      @saving.has(resource, id) == (@by_id.get(id) is some(waiter) and waiter.saves(resource))
+      @filing.saved(resource, id) == @by_id.get(id)?.saved(resource)
     }
   }
   claim every id: Int {
@@ -52,11 +51,6 @@ pub type Waiters {
     every id: Int {
       @fronts.get(resource, id)
         == if @watched.get(id) == resource { @by_id.get(id)?.bundle.get(resource) } else { none }
-    }
-  }
-  claim every resource: Text {
-    every id: Int {
-      @reserving.get(resource, id) == @by_id.get(id)?.reserved(resource)
     }
   }
   claim every crowd: Listing {
@@ -103,8 +97,7 @@ pub fn Waiters.add(edit self, take waiter: Waiter, obstacle: Str) {
   }
 
   @crowds.add(crowd, id)
-  file(edit @wanting, waiter.bundle, id)
-  if not waiter.can_be_passed() { start_saving(edit @saving, edit @reserving, waiter) }
+  @filing.file(waiter, is_new: true)
   @by_id[id] = waiter
 }
 
@@ -136,15 +129,14 @@ pub fn Waiters.remove(edit self, id: Int) -> Waiter {
     @checklists.forget(id, waiter.bundle)
   }
 
-  unfile(edit @wanting, waiter.bundle, id)
-  if not waiter.can_be_passed() { stop_saving(edit @saving, edit @reserving, waiter) }
+  @filing.unfile(waiter)
   waiter
 }
 
 pub fn Waiters.anyone_wants(self, resource: Text) -> Bool {
   claim result == any _, waiter in @by_id { waiter.bundle.has(resource) }
 
-  @wanting.oldest(resource) is not none
+  @filing.is_wanted(resource)
 }
 
 // Returns a resource for which the request with this id has to wait, or none if it needn't wait.
@@ -161,13 +153,6 @@ pub fn Waiters.obstacle(self, ledger: Ledger, id: Int, bundle: Bundle) -> Text? 
   none
 }
 
-// Whether all of the resource is saved for an earlier waiter, which is one that doesn't lend.
-fn Waiters.is_saved_before(self, resource: Text, id: Int) -> Bool {
-  claim result == any _, earlier in @by_id { earlier.id < id and earlier.saves(resource) }
-
-  @saving.oldest(resource) is some(saver) and saver < id
-}
-
 // The most of the resource that a request with this id could have without waiting.
 pub fn Waiters.available(self, ledger: Ledger, resource: Text, id: Int) -> Count {
   claim result <= free_in(ledger.resources, resource)
@@ -177,114 +162,8 @@ pub fn Waiters.available(self, ledger: Ledger, resource: Text, id: Int) -> Count
     }
   }
 
-  if @is_saved_before(resource, id) { return 0 }
-  max(ledger.free(resource) - @reserving.most_before(resource, id), 0)
-}
-
-// Files a waiter whose allowance has run out.
-fn start_saving(edit saving: Index<Text>, edit reserving: Amounts, waiter: Waiter) {
-  if waiter.lends {
-    file_amounts(edit reserving, waiter.bundle, waiter.id)
-  } else {
-    file(edit saving, waiter.bundle, waiter.id)
-  }
-}
-
-fn stop_saving(edit saving: Index<Text>, edit reserving: Amounts, waiter: Waiter) {
-  if waiter.lends {
-    unfile_amounts(edit reserving, waiter.bundle, waiter.id)
-  } else {
-    unfile(edit saving, waiter.bundle, waiter.id)
-  }
-}
-
-fn file_amounts(edit amounts: Amounts, bundle: Bundle, id: Int) {
-  claim every resource: Text {
-    every i: Int {
-      amounts.get(resource, i)
-        == if i == id and bundle.has(resource) {
-          bundle.get(resource)
-        } else {
-          (old amounts).get(resource, i)
-        }
-    }
-  }
-
-  for resource, amount in bundle {
-    invariant every r: Text {
-      every i: Int {
-        amounts.get(r, i)
-          == if i == id and bundle.has(r) and not _rest.has(r) {
-            bundle.get(r)
-          } else {
-            (old amounts).get(r, i)
-          }
-      }
-    }
-
-    amounts.put(resource, id, amount)
-  }
-}
-
-fn unfile_amounts(edit amounts: Amounts, bundle: Bundle, id: Int) {
-  claim every resource: Text {
-    every i: Int {
-      amounts.get(resource, i)
-        == if i == id and bundle.has(resource) { none } else { (old amounts).get(resource, i) }
-    }
-  }
-
-  for resource, _ in bundle {
-    invariant every r: Text {
-      every i: Int {
-        amounts.get(r, i)
-          == if i == id and bundle.has(r) and not _rest.has(r) {
-            none
-          } else {
-            (old amounts).get(r, i)
-          }
-      }
-    }
-
-    amounts.remove(resource, id)
-  }
-}
-
-fn file(edit index: Index<Text>, bundle: Bundle, id: Int) {
-  claim every resource: Text {
-    every i: Int {
-      index.has(resource, i) == ((old index).has(resource, i) or (i == id and bundle.has(resource)))
-    }
-  }
-
-  for resource, _ in bundle {
-    invariant every r: Text {
-      every i: Int {
-        index.has(r, i)
-          == ((old index).has(r, i) or (i == id and bundle.has(r) and not _rest.has(r)))
-      }
-    }
-
-    index.add(resource, id)
-  }
-}
-
-fn unfile(edit index: Index<Text>, bundle: Bundle, id: Int) {
-  claim every resource: Text {
-    every i: Int {
-      index.has(resource, i)
-        == ((old index).has(resource, i) and not (i == id and bundle.has(resource)))
-    }
-  }
-
-  for resource, _ in bundle {
-    invariant every r: Text {
-      every i: Int {
-        index.has(r, i)
-          == ((old index).has(r, i) and not (i == id and bundle.has(r) and not _rest.has(r)))
-      }
-    }
-
-    index.remove(resource, id)
+  match @filing.saved_before(resource, id) {
+    :all => 0
+    :amount(saved) => max(ledger.free(resource) - saved, 0)
   }
 }

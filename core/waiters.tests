@@ -41,11 +41,11 @@ test "a front moves on to another resource that blocks it, if there is one" {
 
 test "a resource is saved only from those behind a waiter that can't be passed" {
   var waiters = waiting([(3, 0, 1), (2, 1, 0)])
-  expect not waiters.is_saved_before(cpu, 2)
-  expect waiters.is_saved_before(cpu, 3) and waiters.is_saved_before(ram, 3)
+  expect waiters.filing.saved_before(cpu, 2) == :amount(0)
+  expect [cpu, ram].all(resource => waiters.filing.saved_before(resource, 3) == :all)
 
   expect waiters.remove(2).id == 2
-  expect not waiters.is_saved_before(cpu, 3) and not waiters.is_saved_before(ram, 3)
+  expect [cpu, ram].all(resource => waiters.filing.saved_before(resource, 3) == :amount(0))
 }
 
 test "a grant passes each earlier competitor once, however many resources they share" {
