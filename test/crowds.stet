@@ -2,9 +2,8 @@
 
 import permits { Permits, Pool, Request, Ticket }
 import random
-
-const large_size = 10_000
-const small_size = 100
+import ./shared/callers { Lenders, asking_for }
+import ./shared/timing { Report, timed }
 
 // A call that looked through the whole crowd each time would be some fifty times slower.
 const most_slowdown = 8
@@ -22,8 +21,6 @@ type Wants = one_resource | several | several_listed_differently
 
 type Allowances = zero | few | huge | mixed
 
-type Lenders = nobody | half | everyone
-
 data Crowd { wants: Wants, allowances: Allowances, lenders: Lenders }
 
 fn Crowd.member(self, edit rng: random.Rng) -> Request {
@@ -40,53 +37,33 @@ fn Crowd.member(self, edit rng: random.Rng) -> Request {
     :mixed => rng.below(3)
   }
 
-  lends = match @lenders {
-    :nobody => false
-    :half => rng.below(2) == 0
-    :everyone => true
-  }
-
-  Request { name: "someone", bundle, allowance, lends }
+  asking_for(bundle, allowance, @lenders.include_next(edit rng))
 }
 
 // Only cpu is ever short, so a look at the other resources alone would suggest that everyone fits.
 fn time_crowd(crowd: Crowd, size: Size, ending: Ending) -> Duration {
   with Permits = Pool([("cpu", size), ("memory", 2 * size), ("disk", 2 * size)]) {
     var rng = random.new(1)
-    holder = permits.acquire(Request { name: "holder", bundle: [("cpu", size)], allowance: 0 }, 0s)
-    start = Clock.monotonic()
-
-    // Tickets are taken from the end of this list.
-    var tickets: List<Ticket> = List.filled_by(size, _ => permits.ask(crowd.member(edit rng)))
-    if ending is not :newest_leave_first { tickets.reverse() }
-    match ending {
-      :served_in_turn | :served_between_leavers => holder.give_back([("cpu", 1)])
-      :served_at_once => holder.give_back([("cpu", size)])
-      :leave_shuffled => rng.shuffle(edit tickets)
-      :oldest_leave_first | :newest_leave_first => {}
-    }
-
-    while tickets.pop() is some(ticket) {
-      if ending is :served_between_leavers { _leaver = tickets.pop() }
-      if ending is :served_in_turn | :served_at_once | :served_between_leavers {
-        ticket.collect(0s).release()
+    holder = permits.acquire(asking_for([("cpu", size)]), 0s)
+    timed(() => {
+      // Tickets are taken from the end of this list.
+      var tickets: List<Ticket> = List.filled_by(size, _ => permits.ask(crowd.member(edit rng)))
+      if ending is not :newest_leave_first { tickets.reverse() }
+      match ending {
+        :served_in_turn | :served_between_leavers => holder.give_back([("cpu", 1)])
+        :served_at_once => holder.give_back([("cpu", size)])
+        :leave_shuffled => rng.shuffle(edit tickets)
+        :oldest_leave_first | :newest_leave_first => {}
       }
-    }
 
-    Clock.monotonic() - start
+      while tickets.pop() is some(ticket) {
+        if ending is :served_between_leavers { _leaver = tickets.pop() }
+        if ending is :served_in_turn | :served_at_once | :served_between_leavers {
+          ticket.collect(0s).release()
+        }
+      }
+    })
   }
-}
-
-// Takes the best of several runs, since the machine may be busy with something else during one.
-fn best_time(crowd: Crowd, size: Size, ending: Ending) -> Duration {
-  var best = forever
-  for _ in 0..3 {
-    var total = 0s
-    for _ in 0..large_size / size { total += time_crowd(crowd, size, ending) }
-    best = min(best, total)
-  }
-
-  best
 }
 
 fn main() -> u8 {
@@ -97,15 +74,13 @@ fn main() -> u8 {
     crowds.push(Crowd { wants: :one_resource, allowances, lenders: :everyone })
   }
 
-  var code: u8 = 0
+  var report = Report()
   for crowd in crowds {
     for ending in Ending.all {
-      small = best_time(crowd, small_size, ending)
-      large = best_time(crowd, large_size, ending)
-      Console.print("{crowd}, {ending.name}: {small} in small crowds, and {large} in one")
-      if large > small * most_slowdown { code = 1 }
+      what = "{crowd}, {ending.name}"
+      report.expect_to_scale(most_slowdown, what, size => time_crowd(crowd, size, ending))
     }
   }
 
-  code
+  report.exit_code()
 }

@@ -3,9 +3,8 @@
 
 import permits { Permits, Pool, Request, Ticket }
 import random
-
-const long_size = 10_000
-const short_size = 100
+import ./shared/callers { Lenders, Order, asking_for }
+import ./shared/timing { Report, timed }
 
 // A call that looked through the whole line for each waiter would be some fifty times slower. A
 // deeper tree that doesn't fit in the processor's cache makes it up to five.
@@ -18,10 +17,6 @@ type Trouble =
   | left_for_lender   // They all fit, but would leave too little for an older waiter.
   | no_gpu            // There's memory for each, but they want the gpu too.
 
-type Order = rising | falling | shuffled
-
-type Lenders = nobody | half | everyone
-
 type Ending =
   | oldest_leave_first
   | newest_leave_first
@@ -31,20 +26,9 @@ type Ending =
 
 data Kind { trouble: Trouble, order: Order, lenders: Lenders, most_allowance: Size }
 
-fn asking_for(bundle: [(Text, Int)], lends: Bool = false) -> Request {
-  Request { name: "someone", bundle, allowance: 0, lends }
-}
-
 // The pool has `4 * size` memory free, and each member has its own step from 1 to `size`.
 fn Kind.members(self, size: Size, edit rng: random.Rng) -> List<Request> {
-  var steps = List.filled_by(size, at => 1 + at)
-  match @order {
-    :rising => {}
-    :falling => steps.reverse()
-    :shuffled => rng.shuffle(edit steps)
-  }
-
-  steps.map(step => {
+  @order.numbers(size).map(step => {
     bundle: List<(Text, Int)> = match @trouble {
       :no_room => [("memory", 4 * size + step)]
       :no_room_for_half => [("memory", (if step % 2 == 0 { 4 } else { 2 }) * size + step)]
@@ -52,13 +36,8 @@ fn Kind.members(self, size: Size, edit rng: random.Rng) -> List<Request> {
       :no_gpu => [("memory", step), ("gpu", 1)]
     }
 
-    lends = match @lenders {
-      :nobody => false
-      :half => rng.below(2) == 0
-      :everyone => true
-    }
-
-    Request { name: "someone", bundle, allowance: rng.below(@most_allowance + 1), lends }
+    lends = @lenders.include_next(edit rng)
+    asking_for(bundle, rng.below(@most_allowance + 1), lends)
   })
 }
 
@@ -80,29 +59,14 @@ fn time_ending(kind: Kind, size: Size, ending: Ending) -> Duration {
     if ending is :oldest_leave_first { tickets.reverse() }
     if ending is :leave_shuffled { rng.shuffle(edit tickets) }
 
-    start = Clock.monotonic()
-    match ending {
+    timed(() => match ending {
       :larger_half_refused => Permits.set_capacity("memory", middle_amount)
       :older_half_refused => Permits.set_capacity("disk", 0)
       :oldest_leave_first | :newest_leave_first | :leave_shuffled => {
         while tickets.pop() is some(_leaver) {}
       }
-    }
-
-    Clock.monotonic() - start
+    })
   }
-}
-
-// Takes the best of several runs, since the machine may be busy with something else during one.
-fn best_time(kind: Kind, size: Size, ending: Ending) -> Duration {
-  var best = forever
-  for _ in 0..3 {
-    var total = 0s
-    for _ in 0..long_size / size { total += time_ending(kind, size, ending) }
-    best = min(best, total)
-  }
-
-  best
 }
 
 fn main() -> u8 {
@@ -117,15 +81,13 @@ fn main() -> u8 {
     }
   }
 
-  var code: u8 = 0
+  var report = Report()
   for kind in kinds {
     for ending in Ending.all {
-      short = best_time(kind, short_size, ending)
-      long = best_time(kind, long_size, ending)
-      Console.print("{kind}, {ending.name}: {short} in short lines, and {long} in one")
-      if long > short * most_slowdown { code = 1 }
+      what = "{kind}, {ending.name}"
+      report.expect_to_scale(most_slowdown, what, size => time_ending(kind, size, ending))
     }
   }
 
-  code
+  report.exit_code()
 }

@@ -2,6 +2,8 @@
 // nobody is.
 
 import permits { Grant, Permits, Pool, Request, Ticket }
+import ./shared/callers { asking_for, line_up }
+import ./shared/timing { Report, best_time, timed }
 
 const line_size = 10_000
 const count = 5000
@@ -29,18 +31,8 @@ type Job =
 // What those in the other line want.
 type Others = one_bundle | different_amounts | different_resources | lending_different_amounts
 
-fn request(resource: Str, amount: Int, allowance: Size = 5) -> Request {
-  Request { name: "someone", bundle: [(resource, amount)], allowance }
-}
-
-fn line_up(size: Size, request: Request) -> List<Ticket> {
-  List.filled_by(size, _ => permits.ask(request))
-}
-
-fn timed(work: fn() fails permits.Problem) -> Duration {
-  start = Clock.monotonic()
-  work()
-  Clock.monotonic() - start
+fn request(resource: Str, amount: Int, allowance: Size = 5, lends: Bool = false) -> Request {
+  asking_for([(resource, amount)], allowance, lends)
 }
 
 fn time_job(job: Job) -> Duration {
@@ -133,7 +125,7 @@ fn time_job(job: Job) -> Duration {
     }
     :ask_available => {
       _grant = permits.acquire(request("cpu", 1), 0s)
-      _lender = permits.ask(Request { ..request("cpu", count, allowance: 0), lends: true })
+      _lender = permits.ask(request("cpu", count, allowance: 0, lends: true))
       timed(() => for _ in 0..count { _ = Permits.available("cpu") })
     }
   }
@@ -143,44 +135,34 @@ fn other_request(others: Others, at: Size, allowance: Size) -> Request {
   match others {
     :one_bundle => request("gpu", 1, allowance)
     :different_amounts => request("gpu", 1 + at, allowance)
-    :lending_different_amounts => Request { ..request("gpu", 1 + at, allowance), lends: true }
+    :lending_different_amounts => request("gpu", 1 + at, allowance, lends: true)
     :different_resources => {
       Permits.add_resource("file {at}", 1)
-      Request { name: "someone", bundle: [("gpu", 1), ("file {at}", 1)], allowance }
+      asking_for([("gpu", 1), ("file {at}", 1)], allowance)
     }
   }
 }
 
-// Returns each job's time. It takes the best of several runs, since the machine may be busy with
-// something else during one.
-fn best_times(others: Others, size: Size, allowance: Size) -> List<Duration> {
+fn time_each_job(others: Others, size: Size, allowance: Size) -> List<Duration> {
   with Permits = Pool([("gpu", line_size), ("cpu", count)]) {
     _gpu = permits.acquire(request("gpu", line_size), 0s)
     _line = List.filled_by(size, at => permits.ask(other_request(others, at, allowance)))
-    times = Job.all.map(job => {
-      var best = forever
-      for _ in 0..5 { best = min(best, time_job(job)) }
-      best
-    })
-
-    // Unlike its waiters' leaving one by one, this ends the line in a single step.
-    Permits.set_capacity("gpu", 0)
-    times
+    Job.all.map(job => best_time(5, () => time_job(job)))
   }
 }
 
 fn main() -> u8 {
-  var code: u8 = 0
-  alone = best_times(:one_bundle, 0, 0)
+  var report = Report()
+  alone = time_each_job(:one_bundle, 0, 0)
   beside_lines = Others.all.flat_map(others => [
-    best_times(others, line_size, 0),
-    best_times(others, line_size, 5),
+    time_each_job(others, line_size, 0),
+    time_each_job(others, line_size, 5),
   ])
   for at, job in Job.all {
     worst = beside_lines.map(times => times[at]).max() else panic("there are several lines")
-    Console.print("{job.name}: {alone[at]} alone, and up to {worst} beside a line")
-    if worst > alone[at] * most_slowdown { code = 1 }
+    what = "{job.name} beside a line, which took {alone[at]} alone"
+    report.expect_under(alone[at] * most_slowdown, what, worst)
   }
 
-  code
+  report.exit_code()
 }

@@ -1,8 +1,9 @@
 // Retries a refused request without a pause, while a task on the same core sleeps and then makes
 // room for it. This needs the real clock, since a test's stands still while any task can run.
 
-import permits { Permits, Pool, Problem, Request }
+import permits { Permits, Pool, Problem }
 import tasks
+import ./shared/callers { asking_for }
 
 const limit = 1s
 
@@ -10,7 +11,7 @@ type Call = try_now | wait_a_second | take_ticket
 
 // Returns whether it was granted within the limit.
 fn retry(call: Call, resource: Str, refusal: Problem) -> Bool {
-  request = Request { name: "someone", bundle: [(resource, 4)], allowance: 0 }
+  request = asking_for([(resource, 4)])
   start = Clock.monotonic()
   while Clock.monotonic() - start < limit {
     _grant = match call {

@@ -1,11 +1,9 @@
 // Times what happens around a request for every file, with many files in one pool and with the same
 // number in small pools.
 
-import permits { Permits, Pool, Request, Ticket }
-import random
-
-const wide_size = 10_000
-const narrow_size = 100
+import permits { Permits, Pool, Ticket }
+import ./shared/callers { Order, asking_for }
+import ./shared/timing { Report, timed }
 
 // A call that went through the whole bundle for each file would be some fifty times slower.
 const most_slowdown = 16
@@ -24,25 +22,17 @@ type Job =
   | acquire_past_each
   | take_more_past_each
 
-// The order in which the others come to the files.
-type Order = same | opposite | shuffled
-
+// `order` is the one in which the others come to the files.
 data Kind { job: Job, order: Order, lends: Bool }
 
 type File = (Text, Int)
 
-fn timed(work: fn() fails permits.Problem) -> Duration {
-  start = Clock.monotonic()
-  work()
-  Clock.monotonic() - start
-}
-
 fn Kind.ask(self, bundle: [File], allowance: Size = 0) -> Ticket {
-  permits.ask(Request { name: "someone", bundle, allowance, lends: @lends })
+  permits.ask(asking_for(bundle, allowance, @lends))
 }
 
 // Each waits for the gpu and one file. The oldest comes last in the list.
-fn Kind.line_up(self, files: [File], allowance: Size = 0) -> List<Ticket> {
+fn Kind.wait_for_each(self, files: [File], allowance: Size = 0) -> List<Ticket> {
   var line = files.map(file => @ask([("gpu", 1), file], allowance))
   line.reverse()
   line
@@ -76,13 +66,13 @@ fn Kind.time_job(self, all: [File], others: [File]) -> Duration {
       timed(() => for file in others[1..] { holder = @ask([file]).collect(0s) })
     }
     :serve_each_ahead => {
-      var line = @line_up(others, allowance: 5)
+      var line = @wait_for_each(others, allowance: 5)
       gpu.release()
       _waiter = @ask(all)
       timed(() => while line.pop() is some(ticket) { ticket.collect(0s).release() })
     }
     :leave_ahead | :refuse_ahead | :list_waiters => {
-      var line = @line_up(others)
+      var line = @wait_for_each(others)
       waiter = @ask(all)
       timed(() => match @job {
         :refuse_ahead => Permits.set_capacity("gpu", 0)
@@ -91,7 +81,7 @@ fn Kind.time_job(self, all: [File], others: [File]) -> Duration {
       })
     }
     :acquire_past_each | :take_more_past_each => {
-      _line = @line_up(others, allowance: 5)
+      _line = @wait_for_each(others, allowance: 5)
       timed(() => if @job is :acquire_past_each {
         @ask(all).collect(0s).release()
       } else {
@@ -102,42 +92,21 @@ fn Kind.time_job(self, all: [File], others: [File]) -> Duration {
 }
 
 fn Kind.time_pool(self, size: Size) -> Duration {
-  all = List.filled_by(size, at => ("file {at}", 1))
-  var others = copy all, rng = random.new(1)
-  match @order {
-    :same => {}
-    :opposite => others.reverse()
-    :shuffled => rng.shuffle(edit others)
-  }
-
+  all = List.filled_by(size, at => ("file {1 + at}", 1))
+  others = @order.numbers(size).map(number => ("file {number}", 1))
   with Permits = Pool(all + [("gpu", 1)]) { @time_job(all, others) }
 }
 
-// Takes the best of several runs, since the machine may be busy with something else during one.
-fn Kind.best_time(self, size: Size) -> Duration {
-  var best = forever
-  for _ in 0..3 {
-    var total = 0s
-    for _ in 0..wide_size / size { total += @time_pool(size) }
-    best = min(best, total)
-  }
-
-  best
-}
-
 fn main() -> u8 {
-  var code: u8 = 0
+  var report = Report()
   for job in Job.all {
     for order in Order.all {
       for lends in [false, true] {
         kind = Kind { job, order, lends }
-        narrow = kind.best_time(narrow_size)
-        wide = kind.best_time(wide_size)
-        Console.print("{kind}: {narrow} in small pools, and {wide} in one")
-        if wide > narrow * most_slowdown { code = 1 }
+        report.expect_to_scale(most_slowdown, "{kind}", size => kind.time_pool(size))
       }
     }
   }
 
-  code
+  report.exit_code()
 }
