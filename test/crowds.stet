@@ -2,7 +2,7 @@
 
 import permits { Permits, Pool, Request, Ticket }
 import random
-import ./shared/callers { Lenders, asking_for }
+import ./shared/callers { Lenders, asking_for, holding }
 import ./shared/timing { Report, timed }
 
 // A call that looked through the whole crowd each time would be some fifty times slower.
@@ -44,7 +44,7 @@ fn Crowd.member(self, edit rng: random.Rng) -> Request {
 fn time_crowd(crowd: Crowd, size: Size, ending: Ending) -> Duration {
   with Permits = Pool([("cpu", size), ("memory", 2 * size), ("disk", 2 * size)]) {
     var rng = random.new(1)
-    holder = permits.acquire(asking_for([("cpu", size)]), 0s)
+    holder = holding([("cpu", size)])
     timed(() => {
       // Tickets are taken from the end of this list.
       var tickets: List<Ticket> = List.filled_by(size, _ => permits.ask(crowd.member(edit rng)))

@@ -3,7 +3,7 @@
 
 import permits { Permits, Pool, Request, Ticket }
 import random
-import ./shared/callers { Lenders, Order, asking_for }
+import ./shared/callers { Lenders, Order, asking_for, holding }
 import ./shared/timing { Report, timed }
 
 // A call that looked through the whole line for each waiter would be some fifty times slower. A
@@ -44,7 +44,7 @@ fn Kind.members(self, size: Size, edit rng: random.Rng) -> List<Request> {
 fn time_ending(kind: Kind, size: Size, ending: Ending) -> Duration {
   with Permits = Pool([("memory", 8 * size), ("gpu", 1), ("disk", 1)]) {
     var rng = random.new(1)
-    _holder = permits.acquire(asking_for([("memory", 4 * size), ("gpu", 1), ("disk", 1)]), 0s)
+    _holder = holding([("memory", 4 * size), ("gpu", 1), ("disk", 1)])
     reserved = if kind.trouble is :left_for_lender { 3 * size } else { 0 }
     _lender = permits.ask(asking_for([("gpu", 1), ("memory", reserved)], lends: true))
 

@@ -1,6 +1,6 @@
 // How the scripts time their work, and judge the times.
 
-import permits { Problem }
+import permits { Grant, Problem }
 
 const large_size = 10_000
 const small_size = 100
@@ -8,6 +8,13 @@ const small_size = 100
 pub fn timed(work: fn() fails Problem) -> Duration {
   start = Clock.monotonic()
   work()
+  Clock.monotonic() - start
+}
+
+// A closure can't use up a grant that it captures, so `timed` can't be given its release.
+pub fn timed_release(take grant: Grant) -> Duration {
+  start = Clock.monotonic()
+  grant.release()
   Clock.monotonic() - start
 }
 
