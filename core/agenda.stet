@@ -1,12 +1,12 @@
-// Lists the resources whose waiters are yet to be looked at, each from some id on. The earliest
-// comes out first, so that several resources' waiters are served as if they were in one line.
+// Lists the resources that may have stopped blocking the fronts that watch them, each from some id
+// on. The earliest comes out first, so that several resources' fronts are served as one line.
 
 import sorted { SortedMap }
 
 pub type Agenda { items: SortedMap<(Int, Text), ()> = SortedMap.new() }
   claim @items.is_valid()
 
-// The waiter with this id will be looked at, if it wants this resource.
+// The waiter with this id will be looked at, if it's a front that watches this resource.
 pub spec fn Agenda.covers(self, resource: Str, id: Int) -> Bool {
   any item in @items.entries() { item.key.0 <= id and item.key.1 == resource }
 }

@@ -53,6 +53,8 @@ fn Waiters.next_obstacle(edit self, ledger: Ledger, id: Int) -> Text? {
     if amount_of(@by_id[id].bundle, resource) > @available(ledger, resource, id) { return resource }
   }
 
+  // An empty checklist doesn't show that nothing blocks the front. It may never have had a list,
+  // and a shrink can take away a resource that was crossed off without reopening it.
   resource = try @obstacle(ledger, id, @by_id[id].bundle)
   @checklists.start(id, @by_id[id].bundle)
   resource

@@ -330,7 +330,8 @@ fn withdraw(edit waiters: Waiters, edit agenda: Agenda, id: Int) -> Waiter {
   waiter
 }
 
-// Has the waiters for each of the bundle's resources looked at, from `start` on.
+// Has the fronts that watch any of the bundle's resources looked at, from `start` on. Any other
+// waiter for one of them is behind its crowd's front, or has to wait for another resource first.
 fn add_wanted(edit agenda: Agenda, waiters: Waiters, bundle: Bundle, start: Int) {
   claim every resource: Text {
     every id: Int {
@@ -380,24 +381,30 @@ fn serve(edit ledger: Ledger, edit waiters: Waiters, take agenda: Agenda) -> Lis
     proof crowds_wait_with_their_fronts(waiters, ledger, start)
     id = waiters.next_that_fits(ledger, resource, start) else continue
 
-    // An earlier waiter for some other resource may have to go first. Once it's this one's turn,
-    // there may be room for the next too.
+    // The search comes back to this place, either for this front or for those behind it.
     agenda.add(resource, id)
-    if id == start and not waiters.watch_again(ledger, id) {
-      prove misses_nobody(agenda, ledger, waiters)
-      prove every other, earlier in waiters.by_id {
-        other >= id or waiters.is_blocked(ledger, other, earlier.bundle)
-      }
 
-      waiter = withdraw(edit waiters, edit agenda, id)
-      prove every other, earlier in waiters.by_id {
-        other > id or waiters.is_blocked(ledger, other, earlier.bundle)
-      }
+    // Only those before `start` are known to be blocked. So a front that's further back waits until
+    // the agenda gets to it, in case an older one that watches another resource can go first.
+    if id > start { continue }
 
-      prove misses_nobody(agenda, ledger, waiters)
-      grant(edit ledger, edit waiters, waiter)
-      granted.push(id)
+    // It has room in the resource that it watched. If another blocks it, it watches that one now.
+    is_still_blocked = waiters.watch_again(ledger, id)
+    if is_still_blocked { continue }
+
+    prove misses_nobody(agenda, ledger, waiters)
+    prove every other, earlier in waiters.by_id {
+      other >= id or waiters.is_blocked(ledger, other, earlier.bundle)
     }
+
+    waiter = withdraw(edit waiters, edit agenda, id)
+    prove every other, earlier in waiters.by_id {
+      other > id or waiters.is_blocked(ledger, other, earlier.bundle)
+    }
+
+    prove misses_nobody(agenda, ledger, waiters)
+    grant(edit ledger, edit waiters, waiter)
+    granted.push(id)
   }
 
   proof crowds_wait_with_their_fronts(waiters, ledger, Int.max_value())

@@ -4,6 +4,9 @@ part of waiters
 
 // Counts a grant against the allowance of each earlier waiter that competes for its bundle. The
 // ledger doesn't have that grant yet.
+//
+// It also reopens the checklists for each resource that may now block a front that crossed it off.
+// Without that, a wide bundle could be gone through in full each time that it was passed.
 pub fn Waiters.count_pass(edit self, ledger: Ledger, granted: Int, bundle: Bundle) {
   proved require every id, waiter in @by_id {
     if id < granted and waiter.competes_with(ledger.resources, bundle) {
@@ -19,7 +22,7 @@ pub fn Waiters.count_pass(edit self, ledger: Ledger, granted: Int, bundle: Bundl
         == waiter.passes + Int(id < granted and waiter.competes_with(ledger.resources, bundle))
   }
 
-  @checklists.reopen(bundle)
+  @checklists.reopen(bundle)  // Less of these will be free.
   passed = @filing.wanting_any_before(granted, bundle)
   for at, id in passed {
     invariant every i: Int { @by_id.has(i) == (old @by_id).has(i) }
@@ -44,7 +47,7 @@ pub fn Waiters.count_pass(edit self, ledger: Ledger, granted: Int, bundle: Bundl
     waiter.passes += 1
     if waiter.can_be_passed() { continue }
     @filing.file(waiter, is_new: false)
-    @checklists.reopen(waiter.bundle)
+    @checklists.reopen(waiter.bundle)  // These are saved from now on.
   }
 }
 

@@ -77,6 +77,9 @@ pub fn Waiters.new() -> Waiters {
 
 // `obstacle` is a resource that blocks the waiter.
 pub fn Waiters.add(edit self, take waiter: Waiter, obstacle: Str) {
+  // This isn't a `proved require` because `stet test --thorough` makes up other text for
+  // `obstacle`, and only leaves out what a plain `require` rules out. The one real caller is proved
+  // to meet it.
   require waiter.bundle.has(obstacle)
   proved require every id, _ in @by_id { id < waiter.id }
   claim every id: Int {
