@@ -251,7 +251,7 @@ pub unique port type Pool {
   }
   claim every method except [set_capacity, leave] {
     identical(@refusals, old @refusals)
-      and every _, waiter in old @line.waiters.by_id { @line.serves(waiter) }
+      and every _, waiter in old @line.waiters.by_id { @line.is_granted_or_waiting(waiter) }
   }
 
   // Each waiter that's granted or refused is woken.
@@ -260,7 +260,7 @@ pub unique port type Pool {
   }
 
 // The request has the whole of the list that its caller wrote, or is waiting for it on those terms.
-spec fn Pool.serves(self, id: Int, request: Request) -> Bool {
+spec fn Pool.is_granted_or_waiting(self, id: Int, request: Request) -> Bool {
   if @line.ledger.grants.get(id) is some(holder) {
     holder.name == request.name and adds_up_to(request.bundle, holder.bundle)
   } else {
@@ -328,7 +328,7 @@ pub fn Pool.set_capacity(edit self, resource: Str, capacity: Int) fails Problem 
       if amount_of(waiter.bundle, resource) > capacity {
         @refusals.get(waiter.id) is some(:too_large(named)) and named == resource
       } else {
-        @line.serves(waiter)
+        @line.is_granted_or_waiting(waiter)
       }
     }
   }
@@ -355,7 +355,7 @@ pub fn Pool.available(self, resource: Str) -> Count? {
   claim (result is not none) == @line.ledger.resources.has(resource)
   claim if result is some(most) {
     every amount: Int {
-      if amount >= 0 { @line.is_free(resource, amount) == (amount <= most) }
+      if amount >= 0 { @line.is_available(resource, amount) == (amount <= most) }
     }
   }
 
@@ -366,14 +366,14 @@ internal fn Pool.ask(edit self, request: Request, may_wait: Bool) -> Key fails P
   claim succeeds
     == (is_well_formed(request.bundle) and every resource: Text {
       total_of(request.bundle, resource) <= (old @line.ledger).capacity(resource)
-        and (may_wait or (old @line).is_free(resource, total_of(request.bundle, resource)))
+        and (may_wait or (old @line).is_available(resource, total_of(request.bundle, resource)))
     })
 
   // A request that can't wait is never in anyone's way, unless it has been granted.
   claim if succeeds and not may_wait { @line.ledger.grants.has(result.id) }
 
   claim if succeeds {
-    @serves(result.id, request) and adds_only(old @line, @line, result.id)
+    @is_granted_or_waiting(result.id, request) and adds_only(old @line, @line, result.id)
   }
 
   claim if succeeds {
@@ -437,7 +437,7 @@ internal fn Pool.take_more(edit self, key: Key, extra: [(Text, Int)]) fails Prob
   claim succeeds
     == (is_well_formed(extra) and every resource: Text {
       total_of(extra, resource) == 0
-        or ((old @line).is_free(resource, total_of(extra, resource))
+        or ((old @line).is_available(resource, total_of(extra, resource))
           and (old self).held_by(key, resource) + total_of(extra, resource)
             <= (old @line.ledger).capacity(resource))
     })
@@ -490,7 +490,10 @@ internal fn Pool.give_back(edit self, key: Key, part: [(Text, Int)]) fails Probl
 
 internal fn Pool.leave(edit self, key: Key) uses tasks {
   claim not @line.knows(key.id) and keeps_grants(old @line.ledger, @line.ledger, key.id)
-  claim every _, waiter in old @line.waiters.by_id { waiter.id == key.id or @line.serves(waiter) }
+  claim every _, waiter in old @line.waiters.by_id {
+    waiter.id == key.id or @line.is_granted_or_waiting(waiter)
+  }
+
   claim every id: Int {
     @refusals.get(id) == if id == key.id { none } else { (old @refusals).get(id) }
   }

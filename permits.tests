@@ -11,7 +11,7 @@ fn hold(request: Request, time: Duration) {
   grant.release()
 }
 
-fn is_free(amount: Int) -> Bool {
+fn can_take(amount: Int) -> Bool {
   _ = acquire(cpus("probe", amount), 0s) catch :timed_out { return false }
   true
 }
@@ -19,19 +19,19 @@ fn is_free(amount: Int) -> Bool {
 test "a grant goes back in parts, and the rest when it's released"
     with Permits = Pool([("cpu", 3)]) {
   grant = acquire(cpus("ann", 3), 0s)
-  expect not is_free(1)
+  expect not can_take(1)
   grant.give_back([("cpu", 1)])
-  expect grant.held("cpu") == 2 and is_free(1) and not is_free(2)
+  expect grant.held("cpu") == 2 and can_take(1) and not can_take(2)
   expect grant.give_back([("cpu", 3)]) fails :not_held("cpu")
   expect grant.give_back([("cpu", -1)]) fails :negative_amount("cpu")
   grant.release()
-  expect is_free(3)
+  expect can_take(3)
 }
 
 test "a grant is held to the end of its block" with Permits = Pool([("cpu", 1)]) {
   for _ in 0..2 {
     _grant = acquire(cpus("ann", 1), 0s)
-    expect not is_free(1)
+    expect not can_take(1)
   }
 }
 
@@ -72,8 +72,8 @@ test "a request is passed exactly as often as its caller allowed"
   allowance = each(0, 1, 2, 3, 1000)
   _grant = acquire(cpus("ann", 1), 0s)
   _ticket = ask(cpus("large", 2, allowance))
-  for _ in 0..allowance { expect is_free(1) }
-  expect not is_free(1)
+  for _ in 0..allowance { expect can_take(1) }
+  expect not can_take(1)
 }
 
 test "a ticket tells how much of its allowance is left, until it's granted or refused"
@@ -82,7 +82,7 @@ test "a ticket tells how much of its allowance is left, until it's granted or re
   bo = ask(cpus("bo", 2, 2))
   cy = ask(cpus("cy", 3, 5))
   expect bo.allowance_left() == 2 and cy.allowance_left() == 5
-  expect is_free(1) and is_free(1) and not is_free(1)
+  expect can_take(1) and can_take(1) and not can_take(1)
   expect bo.allowance_left() == 0 and cy.allowance_left() == 3
 
   ann.release()
@@ -96,7 +96,7 @@ test "what's available is what's free, unless it's saved for a waiter"
   _grant = acquire(cpus("ann", 2), 0s)
   large = ask(cpus("large", 5, 1))
   expect Permits.available("cpu") == 3 and large.allowance_left() == 1
-  expect is_free(3) and Permits.available("cpu") == 0
+  expect can_take(3) and Permits.available("cpu") == 0
 
   _ = take large
   expect Permits.available("cpu") == 3
@@ -118,7 +118,7 @@ test "a loop of tries lets the holder run" with Permits = Pool([("cpu", 1)]) {
   (got_it, _) = tasks.all(
     () => {
       for _ in 0..100 {
-        if is_free(1) { return true }
+        if can_take(1) { return true }
       }
 
       false
@@ -241,7 +241,7 @@ test "a deadline or a cancel ends a wait, and gives up its place"
     () => acquire(cpus("cy", 2), forever),
     () => { _ = tasks.sleep(1s) },
   ) fails :canceled
-  expect is_free(1)
+  expect can_take(1)
 }
 
 test "a task that's past its deadline isn't granted even what's free"
@@ -263,7 +263,7 @@ test "a canceled task can't spend another request's allowance" with Permits = Po
     () => { _ = tasks.sleep(1s) },
   )
 
-  expect is_free(1)
+  expect can_take(1)
 }
 
 test "a panic frees both what its work held and its place in line"
@@ -279,7 +279,7 @@ test "a panic frees both what its work held and its place in line"
     )
   }) fails tasks.StopReport { .. }
 
-  expect is_free(2)
+  expect can_take(2)
 }
 
 test "work that's stopped at its memory limit frees its grant and its ticket"
@@ -291,7 +291,7 @@ test "work that's stopped at its memory limit frees its grant and its ticket"
     List.filled(2 << 20, u8(0))
   }) fails tasks.StopReport { reason: :memory, .. }
 
-  expect is_free(2)
+  expect can_take(2)
 }
 
 test "a ticket keeps its place between waits, and names its blockers"
@@ -365,9 +365,9 @@ test "dropping a ticket frees a bundle that was never collected" with Permits = 
   ann = acquire(cpus("ann", 1), 0s)
   ticket = ask(cpus("bo", 1))
   ann.release()
-  expect not is_free(1)
+  expect not can_take(1)
   _ = take ticket
-  expect is_free(1)
+  expect can_take(1)
 }
 
 test "a loop of waits ends at the task's deadline" with Permits = Pool([("cpu", 1)]) {
@@ -440,7 +440,7 @@ test "a bad call is refused with its reason, and changes nothing"
   expect ask(Request { ..request, bundle: [("cpu", 2), ("cpu", -1)] }) fails :negative_amount("cpu")
   expect ask(Request { ..request, bundle: [("cpu", 2), ("cpu", 1)] }) fails :too_large("cpu")
   expect Permits.usage("cpu") == Usage { capacity: 2, held: 0 } and Permits.usage("ram") is none
-  expect is_free(2)
+  expect can_take(2)
 }
 
 test "the pool remembers nothing of requests that have ended" {
@@ -503,5 +503,5 @@ test "a grant or a ticket that ends under another pool leaves a stranger's grant
 
   expect runtime.last_stop() is some(stop) and stop.message == wrong_pool
   _ = tasks.sleep(1s)  // A stopped call's cleanups run in another task.
-  expect stranger.held("cpu") == 1 and not is_free(1)
+  expect stranger.held("cpu") == 1 and not can_take(1)
 }

@@ -1,6 +1,6 @@
 // Explains why a request is waiting.
 
-part blocking
+part blocker_terms
 
 import ./bundles { Bundle }
 import ./ledger
@@ -55,10 +55,12 @@ fn holders_in_the_way(line: Line, waiter: Waiter) -> List<Blocker> {
   for id, holder in line.ledger.grants {
     invariant has_no_repeats(found) and every blocker in found { not _rest.has(blocker.id) }
     invariant every seen, other in line.ledger.grants {
-      if not _rest.has(seen) and bundles.overlap(lacking, other.bundle) { is_listed(found, seen) }
+      if not _rest.has(seen) and bundles.share_a_resource(lacking, other.bundle) {
+        is_listed(found, seen)
+      }
     }
 
-    amounts = overlap(holder.bundle, lacking)
+    amounts = shared_amounts(holder.bundle, lacking)
     if amounts.is_empty() { continue }
     found.push(Blocker { id, name: holder.name, reason: :holds, amounts })
   }
@@ -77,7 +79,7 @@ fn add_earlier_waiters(edit found: List<Blocker>, line: Line, waiter: Waiter) {
     invariant has_no_repeats(found) and every blocker in found { not _rest.has(blocker.id) }
 
     if id >= waiter.id or earlier.can_be_passed() { continue }
-    var amounts = overlap(earlier.bundle, waiter.bundle)
+    var amounts = shared_amounts(earlier.bundle, waiter.bundle)
     if earlier.lends {
       amounts.retain(
         ((resource, _)) => not earlier.spares(line.ledger, resource, waiter.bundle[resource])
@@ -90,7 +92,7 @@ fn add_earlier_waiters(edit found: List<Blocker>, line: Line, waiter: Waiter) {
 }
 
 // Returns `theirs` for just the resources that `ours` names, in our order.
-fn overlap(theirs: Bundle, ours: Bundle) -> List<(Text, Int)> {
+fn shared_amounts(theirs: Bundle, ours: Bundle) -> List<(Text, Int)> {
   claim every (resource, amount) in result { ours.has(resource) and theirs.get(resource) == amount }
   claim every resource, _ in ours {
     if theirs.has(resource) { mentions(result, resource) }

@@ -67,7 +67,7 @@ pub proof fn same_listing_means_same_amounts(a: Bundle, b: Bundle) {
   claim every resource: Text { a.get(resource) == b.get(resource) }
 }
 
-pub spec fn overlap(a: Bundle, b: Bundle) -> Bool {
+pub spec fn share_a_resource(a: Bundle, b: Bundle) -> Bool {
   any resource, _ in a { b.has(resource) }
 }
 

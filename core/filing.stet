@@ -1,7 +1,7 @@
 // Files the ids of waiters under each of their resources, so that a question about one resource
 // never involves the waiters for another.
 
-import ./amounts { Amounts }
+import ./amount_index { AmountIndex }
 import ./bundles { Bundle }
 import ./index { Index }
 import ./waiters { Waiter }
@@ -15,7 +15,7 @@ pub type Saved = all | amount(Int)
 pub type Filing {
   wanting: Index<Text> = Index.new(),
   all_saved: Index<Text> = Index.new(),
-  amount_saved: Amounts = Amounts(),
+  amount_saved: AmountIndex = AmountIndex(),
 }
   claim every resource: Text {
     every id: Int {

@@ -62,7 +62,7 @@ fn Waiters.next_obstacle(edit self, ledger: Ledger, id: Int) -> Text? {
 
 fn watch(
   edit watched: Map<Int, Text>,
-  edit fronts: Amounts,
+  edit fronts: AmountIndex,
   bundle: Bundle,
   id: Int,
   resource: Str,

@@ -157,7 +157,7 @@ pub fn Ledger.give_back(edit self, id: Int, part: Bundle) fails Problem {
 
   edit holder = @grants.get(id) else return
   bundles.subtract(edit holder.bundle, part)
-  free(edit @resources, part)
+  put_back(edit @resources, part)
 }
 
 pub fn Ledger.held_by(self, id: Int, resource: Str) -> Count {
@@ -177,7 +177,7 @@ pub fn Ledger.release(edit self, id: Int) {
   }
 
   holder = @grants.swap_remove(id) else return
-  free(edit @resources, holder.bundle)
+  put_back(edit @resources, holder.bundle)
 }
 
 fn hold(edit resources: Map<Text, Usage>, bundle: Bundle) {
@@ -190,7 +190,7 @@ fn hold(edit resources: Map<Text, Usage>, bundle: Bundle) {
   for resource, amount in bundle { resources[resource].held += amount }
 }
 
-fn free(edit resources: Map<Text, Usage>, bundle: Bundle) {
+fn put_back(edit resources: Map<Text, Usage>, bundle: Bundle) {
   proved require every resource, amount in bundle { amount <= held_in(resources, resource) }
   claim every resource: Text {
     held_in(resources, resource) == held_in(old resources, resource) - amount_of(bundle, resource)

@@ -1,7 +1,7 @@
 // Decides who is granted what, and when. It never waits and has no clock: a request that times out
 // just leaves.
 
-part promises
+part line_terms
 
 import ./agenda { Agenda }
 import ./bundles { Bundle, Count, amount_of }
@@ -80,7 +80,7 @@ pub fn Line.set_capacity(edit self, resource: Str, capacity: Int) -> Resized fai
       if amount_of(waiter.bundle, resource) > capacity {
         result.refused.has(waiter.id)
       } else {
-        @serves(waiter)
+        @is_granted_or_waiting(waiter)
       }
     }
   }
@@ -145,11 +145,12 @@ pub fn Line.ask(
   may_wait: Bool = true,
 ) -> Int fails Problem {
   claim succeeds
-    == (is_possible(old @ledger, old bundle) and (may_wait or (old self).has_free(old bundle)))
+    == (is_possible(old @ledger, old bundle)
+      and (may_wait or (old self).is_all_available(old bundle)))
   claim if succeeds and not may_wait { @ledger.grants.has(result) }
   claim if fails { identical(self, old self) }
   claim if succeeds {
-    @serves(Waiter { id: result, name, bundle: old bundle, allowance, lends })
+    @is_granted_or_waiting(Waiter { id: result, name, bundle: old bundle, allowance, lends })
   }
 
   // The id is greater than any that was returned before, so it's nobody else's.
@@ -158,7 +159,7 @@ pub fn Line.ask(
   }
 
   claim if succeeds { adds_only(old self, self, result) }
-  claim every _, waiter in old @waiters.by_id { @serves(waiter) }
+  claim every _, waiter in old @waiters.by_id { @is_granted_or_waiting(waiter) }
 
   for resource, amount in bundle {
     usage = @ledger.resources.get(resource) else fail Problem.unknown_resource(resource)
@@ -186,7 +187,7 @@ pub fn Line.ask(
 pub fn Line.take_more(edit self, id: Int, extra: Bundle) fails Problem {
   proved require @ledger.grants.has(id)
   claim succeeds
-    == ((old self).has_free(extra) and every resource, amount in extra {
+    == ((old self).is_all_available(extra) and every resource, amount in extra {
       (old @ledger).held_by(id, resource) + amount <= (old @ledger).capacity(resource)
     })
 
@@ -200,7 +201,7 @@ pub fn Line.take_more(edit self, id: Int, extra: Bundle) fails Problem {
     }
   }
 
-  claim every _, waiter in old @waiters.by_id { @serves(waiter) }
+  claim every _, waiter in old @waiters.by_id { @is_granted_or_waiting(waiter) }
 
   // It counts as a pass of each waiter that it competes with, whichever of them came first.
   claim if succeeds {
@@ -237,7 +238,7 @@ pub fn Line.take_more(edit self, id: Int, extra: Bundle) fails Problem {
 // The most of a resource that a new request for it alone would be granted.
 pub fn Line.available(self, resource: Str) -> Count {
   claim every amount: Int {
-    if amount >= 0 { @is_free(resource, amount) == (amount <= result) }
+    if amount >= 0 { @is_available(resource, amount) == (amount <= result) }
   }
 
   @waiters.available(@ledger, resource, @next_id)
@@ -257,7 +258,7 @@ pub fn Line.give_back(edit self, id: Int, part: Bundle) -> List<Int> fails Probl
     }
   }
 
-  claim every _, waiter in old @waiters.by_id { @serves(waiter) }
+  claim every _, waiter in old @waiters.by_id { @is_granted_or_waiting(waiter) }
 
   @ledger.give_back(id, part)
   prove @ledger.grants.has(id) or all_are_blocked(@ledger, @waiters)
@@ -273,7 +274,7 @@ pub fn Line.leave(edit self, id: Int) -> List<Int> {
   claim lists_new_grants(result, old @ledger, @ledger)
   claim not @knows(id)
   claim keeps_grants(old @ledger, @ledger, id)
-  claim every _, waiter in old @waiters.by_id { waiter.id == id or @serves(waiter) }
+  claim every _, waiter in old @waiters.by_id { waiter.id == id or @is_granted_or_waiting(waiter) }
 
   var agenda = Agenda()
   if @ledger.grants.get(id) is some(holder) {
@@ -436,7 +437,8 @@ fn grant(edit ledger: Ledger, edit waiters: Waiters, take request: Waiter) {
       },
     ],
   )
-  claim ledger.grants.has((old request).id) and is_served(ledger, waiters, old request)
+  claim ledger.grants.has((old request).id)
+    and is_granted_or_waiting_in(ledger, waiters, old request)
   claim every id: Int {
     id == (old request).id or identical(ledger.grants.get(id), (old ledger).grants.get(id))
   }

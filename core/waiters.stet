@@ -2,7 +2,7 @@
 
 part fronts, passes, waiter_terms
 
-import ./amounts { Amounts }
+import ./amount_index { AmountIndex }
 import ./bundles { Bundle, Count, Listing, amount_of, listing }
 import ./checklists { Checklists }
 import ./filing { Filing, Saved }
@@ -25,7 +25,7 @@ pub type Waiters {
   filing: Filing = Filing(),  // Each waiter, under each of its resources.
   crowds: Index<Listing> = Index.new(),  // Each waiter, under its whole bundle.
   pub readonly watched: Map<Int, Text> = Map(),  // The resource that each front watches.
-  fronts: Amounts = Amounts(),  // Each front, under that resource.
+  fronts: AmountIndex = AmountIndex(),  // Each front, under that resource.
   checklists: Checklists = Checklists(),  // Where a front should look for the next one to watch.
 }
   claim every id, waiter in @by_id { waiter.id == id }

@@ -1,33 +1,32 @@
 // Compares the line with the slow model.
 
 import ./model {
-  Amounts, Lenders, Model, Request, Step, Steps, busy_steps, crowded_steps, lopsided_steps, names,
+  Units, Lenders, Model, Request, Step, Steps, busy_steps, crowded_steps, lopsided_steps, names,
   totals, with_extras,
 }
 import ../core/blockers
 import ../core/bundles
 import ../core/line { Line }
 
-fn bundle_of(amounts: Amounts) -> bundles.Bundle {
-  bundles.of(names.map(name => (name, Int(amounts[names.find(name) else panic("it's a name")]))))
+fn bundle_of(units: Units) -> bundles.Bundle {
+  bundles.of(names.map(name => (name, Int(units[names.find(name) else panic("it's a name")]))))
 }
 
 fn take_step(edit line: Line, edit model: Model, step: Step, name: Str) {
   match step {
-    :ask(amounts, allowance, lends) => if model.refusal(amounts) is some(refusal) {
-      expect line.ask(name, bundle_of(amounts), allowance, lends) fails problem
-        and problem == refusal
+    :ask(units, allowance, lends) => if model.refusal(units) is some(refusal) {
+      expect line.ask(name, bundle_of(units), allowance, lends) fails problem and problem == refusal
     } else {
-      id = line.ask(name, bundle_of(amounts), allowance, lends)
-      model.requests.push(Request { id, name, amounts: totals(amounts), allowance, lends })
+      id = line.ask(name, bundle_of(units), allowance, lends)
+      model.requests.push(Request { id, name, units: totals(units), allowance, lends })
       expect model.settle() == if line.ledger.grants.has(id) { [id].list() } else { [] }
     }
-    :try_now(amounts, allowance, lends) => if model.refusal_now(amounts) is some(refusal) {
-      expect line.ask(name, bundle_of(amounts), allowance, lends, may_wait: false) fails problem
+    :try_now(units, allowance, lends) => if model.refusal_now(units) is some(refusal) {
+      expect line.ask(name, bundle_of(units), allowance, lends, may_wait: false) fails problem
         and problem == refusal
     } else {
-      id = line.ask(name, bundle_of(amounts), allowance, lends, may_wait: false)
-      model.requests.push(Request { id, name, amounts: totals(amounts), allowance, lends })
+      id = line.ask(name, bundle_of(units), allowance, lends, may_wait: false)
+      model.requests.push(Request { id, name, units: totals(units), allowance, lends })
       expect model.settle() == [id]
     }
     :take_more(pick, extra) => if model.pick_holder(pick) is some(at) {
@@ -77,7 +76,7 @@ fn compare(steps: [Step]) {
     for request in model.requests {
       found = blockers.of(line, request.id)
       if request.state == :granted {
-        held = [0, 1, 2].map(resource => (copy names[resource], request.amounts[resource]))
+        held = [0, 1, 2].map(resource => (copy names[resource], request.units[resource]))
         expect line.ledger.grants[request.id].bundle == bundles.of(held)
         expect found.is_empty()
       } else {

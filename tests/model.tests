@@ -10,15 +10,15 @@ type Small = Int where 0 <= it <= 3
 type Allowance = Int where 0 <= it <= 5
 type Resource = Int where 0 <= it < 3
 type Capacity = Int where 0 <= it <= 6
-pub type Amounts = [Small; 3]
-pub type Totals = [Int; 3]  // A holder that takes more may come to more than any one step names.
+pub type Units = [Small; 3]  // How many of each resource, in the order of `names`.
+pub type Totals = [Int; 3]   // A holder that takes more may come to more than any one step names.
 
 // A u8 picks one of the requests that haven't ended, and a Bool says whether a new one lends.
 pub type Step =
-  | ask(Amounts, Allowance, Bool)
-  | try_now(Amounts, Allowance, Bool)  // It asks with a timeout of 0s.
-  | take_more(u8, Amounts)
-  | give_back(u8, Amounts)
+  | ask(Units, Allowance, Bool)
+  | try_now(Units, Allowance, Bool)  // It asks with a timeout of 0s.
+  | take_more(u8, Units)
+  | give_back(u8, Units)
   | leave(u8)
   | resize(Resource, Capacity)
 
@@ -29,7 +29,7 @@ pub type State = waiting | granted
 pub data Request {
   id: Int,
   name: Text,
-  amounts: Totals,
+  units: Totals,
   allowance: Int,
   lends: Bool = false,
   state: State = :waiting,
@@ -38,31 +38,31 @@ pub data Request {
 
 pub data Model { capacities: [Int; 3], requests: List<Request> = [] }
 
-pub fn totals(amounts: Amounts) -> Totals { [amounts[0], amounts[1], amounts[2]] }
+pub fn totals(units: Units) -> Totals { [units[0], units[1], units[2]] }
 
 pub fn Model.free(self, resource: Int) -> Int {
   holders = @requests.filter(request => request.state == :granted)
-  @capacities[resource] - holders.sum(holder => holder.amounts[resource])
+  @capacities[resource] - holders.sum(holder => holder.units[resource])
 }
 
 fn Model.lacks(self, request: Request, resource: Int) -> Bool {
-  request.amounts[resource] > 0 and request.amounts[resource] > @free(resource)
+  request.units[resource] > 0 and request.units[resource] > @free(resource)
 }
 
 // Says why these amounts could never be granted, or returns none if they could.
-pub fn Model.refusal(self, amounts: Amounts) -> Problem? {
-  :too_large(names[try [0, 1, 2].find_where(at => amounts[at] > @capacities[at])])
+pub fn Model.refusal(self, units: Units) -> Problem? {
+  :too_large(names[try [0, 1, 2].find_where(at => units[at] > @capacities[at])])
 }
 
 // Whether a later request for this amount of the resource competes with the waiter for it.
 fn Model.competes(self, waiter: Request, resource: Int, amount: Int) -> Bool {
-  if amount == 0 or waiter.amounts[resource] == 0 { return false }
+  if amount == 0 or waiter.units[resource] == 0 { return false }
   left = max(@free(resource), 0) - amount
-  not waiter.lends or left < waiter.amounts[resource]
+  not waiter.lends or left < waiter.units[resource]
 }
 
 fn Model.contested(self, later: Request, earlier: Request) -> List<Int> {
-  [0, 1, 2].filter(resource => @competes(earlier, resource, later.amounts[resource]))
+  [0, 1, 2].filter(resource => @competes(earlier, resource, later.units[resource]))
 }
 
 fn Model.would_pass(self, later: Request, earlier: Request) -> Bool {
@@ -74,7 +74,7 @@ pub fn Request.allowance_left(self) -> Int? {
 }
 
 fn Request.amounts_of(self, resources: [Int]) -> List<(Text, Int)> {
-  resources.filter(at => @amounts[at] > 0).map(at => (copy names[at], Int(@amounts[at])))
+  resources.filter(at => @units[at] > 0).map(at => (copy names[at], Int(@units[at])))
 }
 
 pub fn Model.blockers(self, request: Request) -> List<Blocker> {
@@ -98,9 +98,9 @@ pub fn Model.blockers(self, request: Request) -> List<Blocker> {
 }
 
 // Says why a request that can't wait would be refused, or returns none if it would be granted.
-pub fn Model.refusal_now(self, amounts: Amounts) -> Problem? {
-  if @refusal(amounts) is some(refusal) { return refusal }
-  latest = Request { id: Int.max_value(), name: "", amounts: totals(amounts), allowance: 0 }
+pub fn Model.refusal_now(self, units: Units) -> Problem? {
+  if @refusal(units) is some(refusal) { return refusal }
+  latest = Request { id: Int.max_value(), name: "", units: totals(units), allowance: 0 }
   if @blockers(latest).is_empty() { none } else { :timed_out }
 }
 
@@ -132,19 +132,19 @@ pub fn Model.settle(edit self) -> List<Int> {
 }
 
 // Returns why it was refused, or none if it wasn't.
-pub fn Model.take_more(edit self, holder: Int, extra: Amounts) -> Problem? {
-  held = @requests[holder].amounts
+pub fn Model.take_more(edit self, holder: Int, extra: Units) -> Problem? {
+  held = @requests[holder].units
   for at in 0..3 {
     if extra[at] > 0 and held[at] + extra[at] > @capacities[at] { return :too_large(names[at]) }
   }
 
-  latest = Request { id: Int.max_value(), name: "", amounts: totals(extra), allowance: 0 }
+  latest = Request { id: Int.max_value(), name: "", units: totals(extra), allowance: 0 }
   if not @blockers(latest).is_empty() { return :timed_out }
   for other in 0..@requests.size {
     if @would_pass(latest, @requests[other]) { @requests[other].passers.push(@requests[holder].id) }
   }
 
-  for at in 0..3 { @requests[holder].amounts[at] += extra[at] }
+  for at in 0..3 { @requests[holder].units[at] += extra[at] }
   none
 }
 
@@ -155,10 +155,10 @@ pub fn Model.pick_holder(self, pick: u8) -> Int? {
 }
 
 // Returns why it was refused, or none if it wasn't.
-pub fn Request.give_back(edit self, part: Amounts) -> Problem? {
-  held = if @state == :granted { @amounts } else { [0, 0, 0] }
+pub fn Request.give_back(edit self, part: Units) -> Problem? {
+  held = if @state == :granted { @units } else { [0, 0, 0] }
   if [0, 1, 2].find_where(at => part[at] > held[at]) is some(at) { return :not_held(names[at]) }
-  for resource in 0..3 { @amounts[resource] -= part[resource] }
+  for resource in 0..3 { @units[resource] -= part[resource] }
   none
 }
 
@@ -166,18 +166,18 @@ pub fn Request.give_back(edit self, part: Amounts) -> Problem? {
 pub fn Model.resize(edit self, resource: Int, capacity: Int) -> List<Int> {
   @capacities[resource] = capacity
   waiting = @requests.filter(r => r.state == :waiting)
-  refused = waiting.filter(r => [0, 1, 2].any(at => r.amounts[at] > @capacities[at])).map(r => r.id)
+  refused = waiting.filter(r => [0, 1, 2].any(at => r.units[at] > @capacities[at])).map(r => r.id)
   @requests.retain(r => not refused.has(r.id))
   refused
 }
 
-fn random_amounts(edit rng: random.Rng, limit: Small) -> Amounts {
-  var amounts: Amounts = [0, 0, 0]
-  for edit amount in amounts {
+fn random_units(edit rng: random.Rng, limit: Small) -> Units {
+  var units: Units = [0, 0, 0]
+  for edit amount in units {
     if rng.below(2) == 0 { amount = 1 + rng.below(limit) }
   }
 
-  amounts
+  units
 }
 
 pub type Lenders = nobody | half | everyone
@@ -195,10 +195,10 @@ pub fn busy_steps(seed: u32, lenders: Lenders) -> List<Step> {
   var rng = random.new(seed), steps = List<Step>()
   for _ in 0..100 {
     steps.push(match rng.below(14) {
-      0..=5 => :ask(random_amounts(edit rng, 3), rng.below(4), lenders.include_next(edit rng))
+      0..=5 => :ask(random_units(edit rng, 3), rng.below(4), lenders.include_next(edit rng))
       6..=8 => :leave(u8(rng.below(6)))
-      9..=10 => :give_back(u8(rng.below(6)), random_amounts(edit rng, 1))
-      11..=12 => :try_now(random_amounts(edit rng, 2), rng.below(4), lenders.include_next(edit rng))
+      9..=10 => :give_back(u8(rng.below(6)), random_units(edit rng, 1))
+      11..=12 => :try_now(random_units(edit rng, 2), rng.below(4), lenders.include_next(edit rng))
       else => :resize(rng.below(3), rng.below(7))
     })
   }
@@ -210,15 +210,15 @@ pub fn busy_steps(seed: u32, lenders: Lenders) -> List<Step> {
 // from anywhere in the line.
 pub fn crowded_steps(seed: u32, lenders: Lenders) -> List<Step> {
   var rng = random.new(seed), steps = List<Step>()
-  choices = List.filled_by(1 + rng.below(4), _ => random_amounts(edit rng, 3))
+  choices = List.filled_by(1 + rng.below(4), _ => random_units(edit rng, 3))
   for _ in 0..80 {
-    amounts = choices[rng.below(choices.size)]
+    units = choices[rng.below(choices.size)]
     steps.push(match rng.below(16) {
-      0..=7 => :ask(amounts, rng.below(6), lenders.include_next(edit rng))
+      0..=7 => :ask(units, rng.below(6), lenders.include_next(edit rng))
       8..=10 => :leave(u8(rng.below(3)))
       11..=12 => :leave(u8(rng.below(256)))
-      13 => :give_back(u8(rng.below(3)), random_amounts(edit rng, 1))
-      14 => :try_now(random_amounts(edit rng, 1), 0, false)
+      13 => :give_back(u8(rng.below(3)), random_units(edit rng, 1))
+      14 => :try_now(random_units(edit rng, 1), 0, false)
       else => :resize(rng.below(3), 2 + rng.below(5))
     })
   }
@@ -230,13 +230,13 @@ pub fn crowded_steps(seed: u32, lenders: Lenders) -> List<Step> {
 pub fn lopsided_steps(seed: u32, lenders: Lenders) -> List<Step> {
   var rng = random.new(seed), steps: List<Step> = [:resize(0, 1), :resize(1, 6), :resize(2, 6)]
   for _ in 0..80 {
-    var amounts = random_amounts(edit rng, 3)
-    amounts[0] = if rng.below(3) == 0 { 1 } else { 0 }
+    var units = random_units(edit rng, 3)
+    units[0] = if rng.below(3) == 0 { 1 } else { 0 }
     steps.push(match rng.below(16) {
-      0..=6 => :ask(amounts, rng.below(3), lenders.include_next(edit rng))
+      0..=6 => :ask(units, rng.below(3), lenders.include_next(edit rng))
       7..=11 => :leave(u8(rng.below(256)))
-      12..=13 => :give_back(u8(rng.below(256)), random_amounts(edit rng, 1))
-      14 => :try_now(amounts, 0, lenders.include_next(edit rng))
+      12..=13 => :give_back(u8(rng.below(256)), random_units(edit rng, 1))
+      14 => :try_now(units, 0, lenders.include_next(edit rng))
       else => :resize(1 + rng.below(2), 3 + rng.below(4))
     })
   }
@@ -250,7 +250,7 @@ pub fn with_extras(seed: u32, steps: [Step]) -> List<Step> {
   for step in steps {
     mixed.push(step)
     if rng.below(2) == 0 {
-      mixed.push(:take_more(u8(rng.below(256)), random_amounts(edit rng, 2)))
+      mixed.push(:take_more(u8(rng.below(256)), random_units(edit rng, 2)))
     }
   }
 

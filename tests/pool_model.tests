@@ -5,7 +5,7 @@ import permits { Grant, Permits, Pool, Problem, Ticket, Usage }
 import sim
 import tasks
 import ./model {
-  Amounts, Lenders, Model, Request, Step, Steps, busy_steps, lopsided_steps, names, totals,
+  Units, Lenders, Model, Request, Step, Steps, busy_steps, lopsided_steps, names, totals,
   with_extras,
 }
 
@@ -18,9 +18,9 @@ type Callers {
 }
 
 // Writes amounts as a careless caller might, with zeros and with each resource named twice.
-fn listed(amounts: Amounts) -> List<(Text, Int)> {
-  [0, 1, 2].map(at => (copy names[at], Int(min(amounts[at], 1))))
-    + [2, 1, 0].map(at => (copy names[at], Int(max(amounts[at] - 1, 0))))
+fn listed(units: Units) -> List<(Text, Int)> {
+  [0, 1, 2].map(at => (copy names[at], Int(min(units[at], 1))))
+    + [2, 1, 0].map(at => (copy names[at], Int(max(units[at] - 1, 0))))
 }
 
 // Returns whether the ticket was granted or refused in that time.
@@ -57,40 +57,28 @@ fn Callers.collect(edit self, id: Int) -> Int {
 
 fn Callers.take_step(edit self, edit model: Model, step: Step, name: Str) {
   match step {
-    :ask(amounts, allowance, lends) => {
-      request = permits.Request { name, bundle: listed(amounts), allowance, lends }
-      if model.refusal(amounts) is some(refusal) {
+    :ask(units, allowance, lends) => {
+      request = permits.Request { name, bundle: listed(units), allowance, lends }
+      if model.refusal(units) is some(refusal) {
         expect permits.ask(request) fails problem and problem == refusal
         return
       }
 
       ticket = permits.ask(request)
-      model.requests.push(Request {
-        id: ticket.id(),
-        name,
-        amounts: totals(amounts),
-        allowance,
-        lends,
-      })
+      model.requests.push(Request { id: ticket.id(), name, units: totals(units), allowance, lends })
 
       _ = model.settle()
       @tickets.push(ticket)
     }
-    :try_now(amounts, allowance, lends) => {
-      request = permits.Request { name, bundle: listed(amounts), allowance, lends }
-      if model.refusal_now(amounts) is some(refusal) {
+    :try_now(units, allowance, lends) => {
+      request = permits.Request { name, bundle: listed(units), allowance, lends }
+      if model.refusal_now(units) is some(refusal) {
         expect permits.acquire(request, 0s) fails problem and problem == refusal
         return
       }
 
       grant = permits.acquire(request, 0s)
-      model.requests.push(Request {
-        id: grant.id(),
-        name,
-        amounts: totals(amounts),
-        allowance,
-        lends,
-      })
+      model.requests.push(Request { id: grant.id(), name, units: totals(units), allowance, lends })
 
       expect model.settle() == [grant.id()]
       @grants.push(grant)
@@ -154,7 +142,7 @@ fn Callers.expect_same(self, model: Model) {
   for grant in @grants {
     request =
       model.requests.first_where(request => request.id == grant.id()) else panic("it's held")
-    for resource, name in names { expect grant.held(name) == request.amounts[resource] }
+    for resource, name in names { expect grant.held(name) == request.units[resource] }
   }
 }
 

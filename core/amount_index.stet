@@ -4,21 +4,21 @@
 import ./bundles { Amount, Count }
 import ./tree { Tree }
 
-pub type Amounts { by_resource: Map<Text, Tree> = Map() }
+pub type AmountIndex { by_resource: Map<Text, Tree> = Map() }
 
-pub spec fn Amounts.get(self, resource: Str, id: Int) -> Int? {
+pub spec fn AmountIndex.get(self, resource: Str, id: Int) -> Int? {
   if @by_resource.get(resource) is some(tree) { tree.get(id) } else { none }
 }
 
-pub fn Amounts.new() -> Amounts {
+pub fn AmountIndex.new() -> AmountIndex {
   claim every resource: Text {
     every id: Int { result.get(resource, id) is none }
   }
 
-  Amounts {}
+  AmountIndex {}
 }
 
-pub fn Amounts.put(edit self, resource: Str, id: Int, amount: Amount) {
+pub fn AmountIndex.put(edit self, resource: Str, id: Int, amount: Amount) {
   claim every r: Text {
     every i: Int {
       @get(r, i) == if r == resource and i == id { amount } else { (old self).get(r, i) }
@@ -32,7 +32,7 @@ pub fn Amounts.put(edit self, resource: Str, id: Int, amount: Amount) {
   }
 }
 
-pub fn Amounts.remove(edit self, resource: Str, id: Int) {
+pub fn AmountIndex.remove(edit self, resource: Str, id: Int) {
   claim every r: Text {
     every i: Int {
       @get(r, i) == if r == resource and i == id { none } else { (old self).get(r, i) }
@@ -48,7 +48,7 @@ pub fn Amounts.remove(edit self, resource: Str, id: Int) {
 }
 
 // Returns the oldest id from `start` on whose amount is at most `limit`.
-pub fn Amounts.find(self, resource: Str, start: Int, limit: Int) -> Int? {
+pub fn AmountIndex.find(self, resource: Str, start: Int, limit: Int) -> Int? {
   claim if result is some(id) {
     id >= start and @get(resource, id) is some(amount) and amount <= limit
   }
@@ -64,7 +64,7 @@ pub fn Amounts.find(self, resource: Str, start: Int, limit: Int) -> Int? {
 }
 
 // Returns the greatest amount of the ids that are less than `end`, or 0 if there are none.
-pub fn Amounts.most_before(self, resource: Str, end: Int) -> Count {
+pub fn AmountIndex.most_before(self, resource: Str, end: Int) -> Count {
   claim every id: Int {
     if id < end and @get(resource, id) is some(amount) { amount <= result }
   }

@@ -35,9 +35,11 @@ spec fn only_grants(before: Ledger, after: Ledger) -> Bool {
 }
 
 // The request has its whole bundle, or is still waiting for it on the same terms.
-pub spec fn Line.serves(self, request: Waiter) -> Bool { is_served(@ledger, @waiters, request) }
+pub spec fn Line.is_granted_or_waiting(self, request: Waiter) -> Bool {
+  is_granted_or_waiting_in(@ledger, @waiters, request)
+}
 
-spec fn is_served(ledger: Ledger, waiters: Waiters, request: Waiter) -> Bool {
+spec fn is_granted_or_waiting_in(ledger: Ledger, waiters: Waiters, request: Waiter) -> Bool {
   if ledger.grants.get(request.id) is some(holder) {
     holder.name == request.name and identical(holder.bundle, request.bundle)
   } else {
@@ -88,7 +90,7 @@ spec fn only_serves(before: Ledger, waiting: Waiters, after: Ledger, left: Waite
       before.history.has(past) or (waiting.by_id.has(past.id) and past.place == past.id)
     })
     and (every id, _ in after.grants { before.grants.has(id) or waiting.by_id.has(id) })
-    and (every _, waiter in waiting.by_id { is_served(after, left, waiter) })
+    and (every _, waiter in waiting.by_id { is_granted_or_waiting_in(after, left, waiter) })
     and every id, waiter in left.by_id {
       waiting.by_id.has(id) and is_in_good_standing(after, waiter)
     }
@@ -182,14 +184,14 @@ proof fn same_request_is_passed_as_often(ledger: Ledger, a: Waiter, b: Waiter) {
 }
 
 // This much of the resource isn't held, and none of it is being saved for a waiter.
-pub spec fn Line.is_free(self, resource: Str, amount: Int) -> Bool {
+pub spec fn Line.is_available(self, resource: Str, amount: Int) -> Bool {
   amount == 0
     or (@ledger.held(resource) + amount <= @ledger.capacity(resource)
       and not any _, waiter in @waiters.by_id { waiter.holds_up(@ledger, resource, amount) })
 }
 
-spec fn Line.has_free(self, bundle: Bundle) -> Bool {
-  every resource, amount in bundle { @is_free(resource, amount) }
+spec fn Line.is_all_available(self, bundle: Bundle) -> Bool {
+  every resource, amount in bundle { @is_available(resource, amount) }
 }
 
 spec fn is_possible(ledger: Ledger, bundle: Bundle) -> Bool {
