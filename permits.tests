@@ -1,5 +1,6 @@
 import runtime
 import sim
+import ./tests/helpers { described, when_canceled, when_late }
 
 fn cpus(name: Str, amount: Int, allowance: Size = 0) -> Request {
   Request { name, bundle: [("cpu", amount)], allowance }
@@ -246,23 +247,13 @@ test "a deadline or a cancel ends a wait, and gives up its place"
 
 test "a task that's past its deadline isn't granted even what's free"
     with Permits = Pool([("cpu", 1)]) {
-  tasks.limit_waits(1s, () => {
-    _ = tasks.sleep(2s)
-    expect acquire(cpus("late", 1), 0s) fails :timed_out
-  })
+  when_late(() => { expect acquire(cpus("late", 1), 0s) fails :timed_out })
 }
 
 test "a canceled task can't spend another request's allowance" with Permits = Pool([("cpu", 2)]) {
   _grant = acquire(cpus("ann", 1), 0s)
   _ticket = ask(cpus("large", 2, 1))
-  tasks.cancel_when(
-    () => {
-      _ = tasks.sleep(1m)
-      expect ask(cpus("canceled", 1)) fails :canceled
-    },
-    () => { _ = tasks.sleep(1s) },
-  )
-
+  when_canceled(() => { expect ask(cpus("canceled", 1)) fails :canceled })
   expect can_take(1)
 }
 
@@ -310,8 +301,6 @@ test "a ticket keeps its place between waits, and names its blockers"
   grant = large.collect(0s)
   expect grant.held("cpu") == 3 and small.blockers().map(blocker => blocker.id) == [grant.id()]
 }
-
-fn described(ticket: Ticket) -> List<Text> { ticket.blockers().map(blocker => "{blocker}") }
 
 test "a waiter for two resources holds up the line for each"
     with Permits = Pool([("cpu", 1), ("disk", 1)]) {

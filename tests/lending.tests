@@ -1,28 +1,15 @@
 // Tries lending case by case, through the public interface alone.
 
-import permits { Grant, Permits, Pool, Request, Ticket }
-
-fn asks(name: Str, bundle: [(Text, Int)], allowance: Size = 0) -> Ticket {
-  permits.ask(Request { name, bundle, allowance })
-}
-
-fn lends(name: Str, bundle: [(Text, Int)], allowance: Size = 0) -> Ticket {
-  permits.ask(Request { name, bundle, allowance, lends: true })
-}
-
-fn tries(name: Str, resource: Str, amount: Int) -> Grant {
-  permits.acquire(Request { name, bundle: [(resource, amount)], allowance: 0 }, 0s)
-}
-
-fn described(ticket: Ticket) -> List<Text> { ticket.blockers().map(blocker => "{blocker}") }
+import permits { Permits, Pool }
+import ./helpers { asks, described, holds }
 
 test "a lender lends all but what it wants" with Permits = Pool([("gpu", 1), ("memory", 1000)]) {
-  ann = tries("ann", "gpu", 1)
-  bo = lends("bo", [("gpu", 1), ("memory", 100)])
+  ann = holds("ann", [("gpu", 1)])
+  bo = asks("bo", [("gpu", 1), ("memory", 100)], lends: true)
   expect Permits.available("memory") == 900
-  _cy = tries("cy", "memory", 600)
-  expect tries("di", "memory", 301) fails :timed_out
-  _di = tries("di", "memory", 300)
+  _cy = holds("cy", [("memory", 600)])
+  expect holds("di", [("memory", 301)]) fails :timed_out
+  _di = holds("di", [("memory", 300)])
   expect Permits.available("memory") == 0
 
   ann.release()
@@ -31,19 +18,19 @@ test "a lender lends all but what it wants" with Permits = Pool([("gpu", 1), ("m
 
 test "a waiter lends nothing unless it says so"
     with Permits = Pool([("gpu", 1), ("memory", 1000)]) {
-  _ann = tries("ann", "gpu", 1)
+  _ann = holds("ann", [("gpu", 1)])
   _bo = asks("bo", [("gpu", 1), ("memory", 100)])
   expect Permits.available("memory") == 0
-  expect tries("cy", "memory", 1) fails :timed_out
+  expect holds("cy", [("memory", 1)]) fails :timed_out
 }
 
 test "only a grant that leaves a lender too little uses its allowance"
     with Permits = Pool([("gpu", 1), ("cpu", 10)]) {
-  _ann = tries("ann", "gpu", 1)
-  bo = lends("bo", [("gpu", 1), ("cpu", 4)], 1)
-  cy = tries("cy", "cpu", 6)
+  _ann = holds("ann", [("gpu", 1)])
+  bo = asks("bo", [("gpu", 1), ("cpu", 4)], 1, lends: true)
+  cy = holds("cy", [("cpu", 6)])
   expect bo.allowance_left() == 1 and Permits.available("cpu") == 4
-  _di = tries("di", "cpu", 1)
+  _di = holds("di", [("cpu", 1)])
   expect bo.allowance_left() == 0 and Permits.available("cpu") == 0
 
   ed = asks("ed", [("cpu", 2)])
@@ -55,11 +42,11 @@ test "only a grant that leaves a lender too little uses its allowance"
 }
 
 test "each lender is judged alone" with Permits = Pool([("gpu", 1), ("cpu", 10)]) {
-  _ann = tries("ann", "gpu", 1)
-  _bo = lends("bo", [("gpu", 1), ("cpu", 4)])
-  cy = lends("cy", [("gpu", 1), ("cpu", 6)])
+  _ann = holds("ann", [("gpu", 1)])
+  _bo = asks("bo", [("gpu", 1), ("cpu", 4)], lends: true)
+  cy = asks("cy", [("gpu", 1), ("cpu", 6)], lends: true)
   expect Permits.available("cpu") == 4
-  _small = tries("small", "cpu", 1)
+  _small = holds("small", [("cpu", 1)])
 
   di = asks("di", [("cpu", 4)])
   expect described(di) == ["cy goes first for 6 cpu"]
@@ -69,19 +56,19 @@ test "each lender is judged alone" with Permits = Pool([("gpu", 1), ("cpu", 10)]
 
 test "a waiter that doesn't lend competes, even beside a lender for the same bundle"
     with Permits = Pool([("gpu", 1), ("cpu", 10)]) {
-  _ann = tries("ann", "gpu", 1)
-  bo = lends("bo", [("gpu", 1), ("cpu", 4)], 3)
+  _ann = holds("ann", [("gpu", 1)])
+  bo = asks("bo", [("gpu", 1), ("cpu", 4)], 3, lends: true)
   cy = asks("cy", [("gpu", 1), ("cpu", 4)], 1)
-  _di = tries("di", "cpu", 1)
+  _di = holds("di", [("cpu", 1)])
   expect bo.allowance_left() == 3 and cy.allowance_left() == 0
-  expect tries("ed", "cpu", 1) fails :timed_out
+  expect holds("ed", [("cpu", 1)]) fails :timed_out
   expect Permits.available("cpu") == 0
 }
 
 test "a larger capacity can leave enough for both, and a shrink takes nothing back"
     with Permits = Pool([("gpu", 1), ("cpu", 10), ("memory", 10)]) {
-  ann = tries("ann", "gpu", 1)
-  bo = lends("bo", [("gpu", 1), ("cpu", 4), ("memory", 4)])
+  ann = holds("ann", [("gpu", 1)])
+  bo = asks("bo", [("gpu", 1), ("cpu", 4), ("memory", 4)], lends: true)
   cy = asks("cy", [("cpu", 2), ("memory", 7)])
   expect described(cy) == ["bo goes first for 4 memory"]
   Permits.set_capacity("memory", 11)
@@ -93,9 +80,9 @@ test "a larger capacity can leave enough for both, and a shrink takes nothing ba
 }
 
 test "a lender has nothing to lend of what it lacks" with Permits = Pool([("cpu", 4)]) {
-  ann = tries("ann", "cpu", 2)
-  big = lends("big", [("cpu", 3)])
-  expect tries("small", "cpu", 1) fails :timed_out
+  ann = holds("ann", [("cpu", 2)])
+  big = asks("big", [("cpu", 3)], lends: true)
+  expect holds("small", [("cpu", 1)]) fails :timed_out
   expect Permits.available("cpu") == 0
 
   ann.give_back([("cpu", 1)])
@@ -105,9 +92,9 @@ test "a lender has nothing to lend of what it lacks" with Permits = Pool([("cpu"
 
 test "each grant of one release is judged by what's free just before it"
     with Permits = Pool([("gpu", 1), ("cpu", 10)]) {
-  _ann = tries("ann", "gpu", 1)
-  al = tries("al", "cpu", 10)
-  bo = lends("bo", [("gpu", 1), ("cpu", 4)], 1)
+  _ann = holds("ann", [("gpu", 1)])
+  al = holds("al", [("cpu", 10)])
+  bo = asks("bo", [("gpu", 1), ("cpu", 4)], 1, lends: true)
   s1 = asks("s1", [("cpu", 3)])
   s2 = asks("s2", [("cpu", 3)])
   s3 = asks("s3", [("cpu", 3)])
@@ -125,11 +112,11 @@ test "the largest amounts can be lent"
     with Permits = Pool([("gpu", 1), ("memory", Int.max_value())]) {
   most = Int.max_value()
   wanted = each(1, 1 << 62, most - 1, most)
-  _ann = tries("ann", "gpu", 1)
-  _bo = lends("bo", [("gpu", 1), ("memory", wanted)])
+  _ann = holds("ann", [("gpu", 1)])
+  _bo = asks("bo", [("gpu", 1), ("memory", wanted)], lends: true)
   expect Permits.available("memory") == most - wanted
-  expect tries("cy", "memory", most - wanted + 1) fails :timed_out
-  _cy = tries("cy", "memory", most - wanted)
+  expect holds("cy", [("memory", most - wanted + 1)]) fails :timed_out
+  _cy = holds("cy", [("memory", most - wanted)])
 
   Permits.set_capacity("memory", wanted)
   expect described(asks("di", [("memory", wanted)])).has("bo goes first for {wanted} memory")
@@ -140,7 +127,7 @@ test "a shrink serves those behind the waiter that it refuses, as far as a lende
   _ann = asks("ann", [("gpu", 1), ("memory", 4)]).collect(0s)
   bo = asks("bo", [("memory", 9)])
   cy = asks("cy", [("memory", 7)], 5)
-  di = lends("di", [("gpu", 1), ("memory", 2)])
+  di = asks("di", [("gpu", 1), ("memory", 2)], lends: true)
   ed = asks("ed", [("memory", 1)])
   fay = asks("fay", [("memory", 2)])
   gus = asks("gus", [("memory", 1)])

@@ -1,16 +1,9 @@
 // Tries taking more case by case, through the public interface alone.
 
-import permits { Grant, Permits, Pool, Request, Ticket }
+import permits { Grant, Permits, Pool }
 import sim
 import tasks
-
-fn holds(name: Str, bundle: [(Text, Int)]) -> Grant {
-  permits.acquire(Request { name, bundle, allowance: 0 }, 0s)
-}
-
-fn asks(name: Str, bundle: [(Text, Int)], allowance: Size = 0, lends: Bool = false) -> Ticket {
-  permits.ask(Request { name, bundle, allowance, lends })
-}
+import ./helpers { asks, described, holds, when_canceled, when_late }
 
 // These two return connections and memory.
 fn held(grant: Grant) -> (Int, Int) { (grant.held("connections"), grant.held("memory")) }
@@ -20,8 +13,6 @@ fn in_use() -> (Int, Int) {
   memory = Permits.usage("memory") else panic("it's in the pool")
   (connections.held, memory.held)
 }
-
-fn described(ticket: Ticket) -> List<Text> { ticket.blockers().map(blocker => "{blocker}") }
 
 with Permits = Pool([("connections", 4), ("memory", 8)])
 
@@ -114,19 +105,8 @@ test "a holder that took more is one blocker, in its old place" {
 test "a task that's canceled or past its deadline can't take more" {
   extra: List<(Text, Int)> = each([("memory", 1)], [], [("memory", -1)])
   ann = holds("ann", [("connections", 1)])
-  tasks.cancel_when(
-    () => {
-      _ = tasks.sleep(1m)
-      expect ann.take_more(extra) fails :canceled
-    },
-    () => { _ = tasks.sleep(1s) },
-  )
-
-  tasks.limit_waits(1s, () => {
-    _ = tasks.sleep(2s)
-    expect ann.take_more(extra) fails :timed_out
-  })
-
+  when_canceled(() => { expect ann.take_more(extra) fails :canceled })
+  when_late(() => { expect ann.take_more(extra) fails :timed_out })
   expect in_use() == (1, 0)
 }
 
