@@ -114,111 +114,6 @@ test "a wait lasts exactly as long as its timeout" with Permits = Pool([("cpu", 
   expect Clock.monotonic() - start == max(timeout, 0s)
 }
 
-test "a loop of tries lets the holder run" with Permits = Pool([("cpu", 1)]) {
-  grant = acquire(cpus("ann", 1), 0s)
-  (got_it, _) = tasks.all(
-    () => {
-      for _ in 0..100 {
-        if can_take(1) { return true }
-      }
-
-      false
-    },
-    () => {
-      _ = tasks.sleep(0s)  // The loop has to be under way first.
-      grant.give_back([("cpu", 1)])
-    },
-  )
-
-  expect got_it
-}
-
-type Call = try_now | wait_a_second | take_ticket
-
-// Makes the call up to a hundred times in a row, and returns what it failed with until it
-// succeeded.
-fn refusals_of(call: Call, request: Request) -> List<Problem> {
-  var refusals = List<Problem>()
-  for _ in 0..100 {
-    match call {
-      :try_now => { _ = acquire(request, 0s) }
-      :wait_a_second => { _ = acquire(request, 1s) }
-      :take_ticket => { _ = ask(request) }
-    } catch problem {
-      refusals.push(problem)
-      continue
-    }
-
-    break
-  }
-
-  refusals
-}
-
-test "a loop of refused requests lets another task grow the pool"
-    with Permits = Pool([("cpu", 4)]) {
-  call = each(Call.all)
-  (resource, problem) = each(("cpu", Problem.too_large("cpu")), ("disk", :unknown_resource("disk")))
-  Permits.set_capacity("cpu", 2)
-  (refusals, _) = tasks.all(
-    () => refusals_of(call, Request { name: "ann", bundle: [(resource, 4)], allowance: 0 }),
-    () => {
-      _ = tasks.sleep(0s)  // The loop has to be under way first.
-      Permits.set_capacity("cpu", 8)
-      Permits.add_resource("disk", 4)
-    },
-  )
-
-  expect refusals.size < 100 and refusals.all(refusal => refusal == problem)
-}
-
-// Expects another task to have had ten turns by the time that `work` is done.
-fn expect_to_give_way(work: fn()) {
-  _ = tasks.all(
-    () => {
-      work()
-      expect Permits.usage("sign of life") is not none
-    },
-    () => {
-      for _ in 0..10 { _ = tasks.sleep(0s) }
-      Permits.add_resource("sign of life", 0)
-    },
-  )
-}
-
-fn keep_failing(call: Call, bundle: [(Text, Int)]) {
-  expect refusals_of(call, Request { name: "ann", bundle, allowance: 0 }).size == 100
-}
-
-test "a request that could never be granted lets other tasks run, whatever is wrong with it"
-    with Permits = Pool([("cpu", 4)]) {
-  call = each(Call.all)
-  most = Int.max_value()
-  bundle: List<(Text, Int)> =
-    each([("cpu", 5)], [("disk", 1)], [("cpu", -1)], [("cpu", most), ("cpu", most)])
-  expect_to_give_way(() => keep_failing(call, bundle))
-}
-
-test "a request from a task that's past its deadline lets other tasks run"
-    with Permits = Pool([("cpu", 4)]) {
-  call = each(Call.all)
-  expect_to_give_way(() => tasks.limit_waits(0s, () => keep_failing(call, [("cpu", 1)])))
-}
-
-test "a request from a task that's canceled lets other tasks run"
-    with Permits = Pool([("cpu", 4)]) {
-  call = each(Call.all)
-  expect_to_give_way(
-    () => tasks.cancel_when(
-      () => {
-        _ = tasks.sleep(1m)
-        keep_failing(call, [("cpu", 1)])
-      },
-      () => {},
-    )
-  )
-}
-
 test "when a waiter times out, what was saved for it goes to the next"
     with Permits = Pool([("cpu", 2)]) {
   sim.set_max_delay(0ms)

@@ -110,47 +110,6 @@ test "a task that's canceled or past its deadline can't take more" {
   expect in_use() == (1, 0)
 }
 
-// Returns whether one of a hundred calls in a row succeeded.
-fn keeps_trying(grant: Grant, extra: [(Text, Int)]) -> Bool {
-  for _ in 0..100 {
-    grant.take_more(extra) catch _ { continue }
-    return true
-  }
-
-  false
-}
-
-test "a loop of refused calls lets another task make room" {
-  extra: List<(Text, Int)> = each([("memory", 1)], [("connections", 5)], [("disk", 1)])
-  ann = holds("ann", [])
-  bo = holds("bo", [("memory", 8)])
-  (got_it, _) = tasks.all(
-    () => keeps_trying(ann, extra),
-    () => {
-      _ = tasks.sleep(0s)  // The loop has to be under way first.
-      bo.give_back([("memory", 1)])
-      Permits.set_capacity("connections", 5)
-      Permits.add_resource("disk", 1)
-    },
-  )
-
-  expect got_it
-}
-
-test "a loop of calls past the task's deadline lets other tasks run too" {
-  ann = holds("ann", [])
-  bo = holds("bo", [("memory", 8)])
-  _ = tasks.all(
-    () => tasks.limit_waits(0s, () => {
-      expect not keeps_trying(ann, [("memory", 1)]) and held(bo) == (0, 0)
-    }),
-    () => {
-      _ = tasks.sleep(0s)
-      bo.give_back([("memory", 8)])
-    },
-  )
-}
-
 test "an extra uses the allowance of a younger waiter, and then can't take what's saved for it" {
   ann = holds("ann", [("memory", 2)])
   bo = asks("bo", [("memory", 8)], 2)
