@@ -14,20 +14,18 @@ fn bundle_of(units: Units) -> bundles.Bundle {
 
 fn take_step(edit line: Line, edit model: Model, step: Step, name: Str) {
   match step {
-    :ask(units, allowance, lends) => if model.refusal(units) is some(refusal) {
-      expect line.ask(name, bundle_of(units), allowance, lends) fails problem and problem == refusal
-    } else {
-      id = line.ask(name, bundle_of(units), allowance, lends)
+    :ask(units, allowance, lends) | :try_now(units, allowance, lends) => {
+      may_wait = step is :ask(_, _, _)
+      if model.refusal(units, may_wait) is some(refusal) {
+        expect line.ask(name, bundle_of(units), allowance, lends, may_wait) fails problem
+          and problem == refusal
+        return
+      }
+
+      id = line.ask(name, bundle_of(units), allowance, lends, may_wait)
       model.requests.push(Request { id, name, units: totals(units), allowance, lends })
       expect model.settle() == if line.ledger.grants.has(id) { [id].list() } else { [] }
-    }
-    :try_now(units, allowance, lends) => if model.refusal_now(units) is some(refusal) {
-      expect line.ask(name, bundle_of(units), allowance, lends, may_wait: false) fails problem
-        and problem == refusal
-    } else {
-      id = line.ask(name, bundle_of(units), allowance, lends, may_wait: false)
-      model.requests.push(Request { id, name, units: totals(units), allowance, lends })
-      expect model.settle() == [id]
+      expect may_wait or line.ledger.grants.has(id)
     }
     :take_more(pick, extra) => if model.pick_holder(pick) is some(at) {
       id = model.requests[at].id

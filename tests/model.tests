@@ -49,11 +49,6 @@ fn Model.lacks(self, request: Request, resource: Int) -> Bool {
   request.units[resource] > 0 and request.units[resource] > @free(resource)
 }
 
-// Says why these amounts could never be granted, or returns none if they could.
-pub fn Model.refusal(self, units: Units) -> Problem? {
-  :too_large(names[try [0, 1, 2].find_where(at => units[at] > @capacities[at])])
-}
-
 // Whether a later request for this amount of the resource competes with the waiter for it.
 fn Model.competes(self, waiter: Request, resource: Int, amount: Int) -> Bool {
   if amount == 0 or waiter.units[resource] == 0 { return false }
@@ -97,11 +92,14 @@ pub fn Model.blockers(self, request: Request) -> List<Blocker> {
   found
 }
 
-// Says why a request that can't wait would be refused, or returns none if it would be granted.
-pub fn Model.refusal_now(self, units: Units) -> Problem? {
-  if @refusal(units) is some(refusal) { return refusal }
+// Says why a new request would be refused, or returns none if it would be granted or put in line.
+pub fn Model.refusal(self, units: Units, may_wait: Bool) -> Problem? {
+  if [0, 1, 2].find_where(at => units[at] > @capacities[at]) is some(at) {
+    return :too_large(names[at])
+  }
+
   latest = Request { id: Int.max_value(), name: "", units: totals(units), allowance: 0 }
-  if @blockers(latest).is_empty() { none } else { :timed_out }
+  if may_wait or @blockers(latest).is_empty() { none } else { :timed_out }
 }
 
 // Tries each amount of the resource that's free, and returns the most that nobody would block.

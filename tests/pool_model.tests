@@ -46,6 +46,17 @@ fn expect_woken(tickets: [Ticket], decided: [Int], change: fn() fails Problem) {
   )
 }
 
+// Keeps the request's ticket, or its grant if it may not wait, and returns its id.
+fn Callers.ask(edit self, request: permits.Request, may_wait: Bool) -> Int {
+  if may_wait {
+    @tickets.push(permits.ask(request))
+    @tickets[@tickets.size - 1].id()
+  } else {
+    @grants.push(permits.acquire(request, 0s))
+    @grants[@grants.size - 1].id()
+  }
+}
+
 // Collects the ticket if it's still in hand, and returns its grant's position.
 fn Callers.collect(edit self, id: Int) -> Int {
   if @tickets.find_where(ticket => ticket.id() == id) is some(at) {
@@ -57,31 +68,18 @@ fn Callers.collect(edit self, id: Int) -> Int {
 
 fn Callers.take_step(edit self, edit model: Model, step: Step, name: Str) {
   match step {
-    :ask(units, allowance, lends) => {
+    :ask(units, allowance, lends) | :try_now(units, allowance, lends) => {
+      may_wait = step is :ask(_, _, _)
       request = permits.Request { name, bundle: listed(units), allowance, lends }
-      if model.refusal(units) is some(refusal) {
-        expect permits.ask(request) fails problem and problem == refusal
+      if model.refusal(units, may_wait) is some(refusal) {
+        expect @ask(request, may_wait) fails problem and problem == refusal
         return
       }
 
-      ticket = permits.ask(request)
-      model.requests.push(Request { id: ticket.id(), name, units: totals(units), allowance, lends })
-
-      _ = model.settle()
-      @tickets.push(ticket)
-    }
-    :try_now(units, allowance, lends) => {
-      request = permits.Request { name, bundle: listed(units), allowance, lends }
-      if model.refusal_now(units) is some(refusal) {
-        expect permits.acquire(request, 0s) fails problem and problem == refusal
-        return
-      }
-
-      grant = permits.acquire(request, 0s)
-      model.requests.push(Request { id: grant.id(), name, units: totals(units), allowance, lends })
-
-      expect model.settle() == [grant.id()]
-      @grants.push(grant)
+      id = @ask(request, may_wait)
+      model.requests.push(Request { id, name, units: totals(units), allowance, lends })
+      granted = model.settle()
+      expect may_wait or granted == [id]
     }
     :take_more(pick, extra) => if model.pick_holder(pick) is some(at) {
       grant = @grants[@collect(model.requests[at].id)]
