@@ -100,14 +100,7 @@ pub fn ask(request: Request) -> Ticket fails Problem uses Permits, tasks {
 }
 
 fn join(request: Request, may_wait: Bool) -> Ticket fails Problem {
-  {
-    // A task that can't use a grant mustn't spend other requests' allowances on one.
-    fail_if_canceled()
-    Ticket { entry: Entry { key: Permits.ask(request, may_wait) } }
-  } catch problem {
-    let_others_run()
-    fail problem
-  }
+  ask_or_give_way(() => Ticket { entry: Entry { key: Permits.ask(request, may_wait) } })
 }
 
 // Waits for at most `time`, and returns whether the bundle has been granted. The ticket keeps its
@@ -161,6 +154,18 @@ pub fn Ticket.id(self) -> Int { @entry.key.id }
 
 pub fn Grant.id(self) -> Int { @entry.key.id }
 
+// Makes a call that asks the pool for resources, and gives way to other tasks if it's refused.
+fn ask_or_give_way<R: Any>(call: fn() -> R fails Problem) -> R fails Problem {
+  {
+    // A task that can't use a grant mustn't spend other requests' allowances on one.
+    fail_if_canceled()
+    call()
+  } catch problem {
+    let_others_run()
+    fail problem
+  }
+}
+
 fn fail_if_canceled() fails Problem {
   reason = tasks.cancel_reason() else return
   fail if reason is :timed_out { Problem.timed_out } else { Problem.canceled }
@@ -183,13 +188,7 @@ pub fn Grant.take_more(self, extra: [(Text, Int)]) fails Problem uses Permits, t
   claim if fails { let_others_run called }
 
   key = @entry.key.checked()
-  {
-    fail_if_canceled()
-    Permits.take_more(key, extra)
-  } catch problem {
-    let_others_run()
-    fail problem
-  }
+  ask_or_give_way(() => Permits.take_more(key, extra))
 }
 
 // Returns part of the bundle, and keeps the rest.

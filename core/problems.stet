@@ -1,12 +1,13 @@
-// Why a call was refused. A case that holds a Text names the resource.
+// Why a call was refused. A case that holds a Text names the resource. A call that never waits,
+// such as `take_more`, fails with `timed_out` if it can't be granted at once.
 pub type Problem =
   | unknown_resource(Text)
   | duplicate_resource(Text)
   | negative_amount(Text)
   | too_large(Text)  // One grant would hold more than the whole capacity, so waiting wouldn't help.
   | not_held(Text)   // It's more than the grant holds.
-  | timed_out        // The call's timeout or the task's deadline passed.
-  | canceled         // The task was canceled while it waited.
+  | timed_out        // It couldn't be granted in time, or the task is past its deadline.
+  | canceled         // The task was canceled, before the call or while it waited.
 
 Problem is Shown {
   fn text(self) -> Text {
